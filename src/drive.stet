@@ -1,0 +1,130 @@
+// A store's open files. Every write and sync goes through here, so this is also where they are
+// recorded, and where a kill point strikes.
+import io
+import ./event { Event, Reason, StoreFile, Write }
+import ./page
+
+pub type WriteCount = Int where it >= 1
+
+// A kill at a later write, counted from 1. If it `tears`, only half of that write is made.
+pub data Kill { write: WriteCount, tears: Bool }
+
+// The kill point was reached. As after a real kill, nothing more may be done with the store.
+pub data Killed {}
+
+// A file holds something that no crash could have left there.
+pub data Damaged { problem: Text }
+
+type Handle { path: Path, file: io.File, size: Size, synced_size: Size }
+
+pub type Drive { handles: Map<StoreFile, Handle>, events: List<Event> = [], kill: Kill? = none }
+
+pub fn Drive.open(folder: Path, names: [StoreFile]) -> Drive {
+  var handles = Map<StoreFile, Handle>()
+  for name in names {
+    path: Path = "{folder}/{name.file_name}"
+    file = io.open_to_write(path, create: false)
+
+    // A killed run may have left writes that can be read but aren't on the disk yet. Recovery must
+    // not act on something that a power cut could still take away.
+    file.sync()
+    size = file.size()
+    handles[name] = Handle { path, file, size, synced_size: size }
+  }
+
+  Drive { handles }
+}
+
+fn Drive.handle(self, name: StoreFile) -> edit Handle {
+  @handles.get(name) else panic("a policy only uses the files that it opened")
+}
+
+pub fn Drive.size(self, name: StoreFile) -> Size { @handle(name).size }
+
+// Returns none if the file ends first.
+pub fn Drive.read(self, name: StoreFile, at: Size, size: Size) -> List<u8>? {
+  if size > @size(name) - at { return none }
+  @handle(name).file.read_exact(at, size)
+}
+
+pub fn Drive.write(edit self, name: StoreFile, at: Size, bytes: [u8], write: Write) {
+  if @kill is some(kill) and kill.write == 1 and kill.tears {
+    half = bytes[..bytes.size / 2]
+    @handle(name).write(at, half)
+    @note(:tore(write, half.size))
+    fail Killed {}
+  }
+
+  @handle(name).write(at, bytes)
+  @note(:wrote(write, bytes.size))
+  if edit @kill is some(kill) {
+    if kill.write == 1 { fail Killed {} }
+    kill.write -= 1
+  }
+}
+
+fn Handle.write(edit self, at: Size, bytes: [u8]) {
+  @file.write_at(at, bytes)
+  @size = max(@size, at + bytes.size)
+}
+
+pub fn Drive.sync(edit self, name: StoreFile) {
+  claim if succeeds { io.File.sync returned _ }
+
+  edit handle = @handle(name)
+  handle.file.sync() catch e {
+    // What this sync lost would still read back, and the next run would take it for saved. The
+    // handle is useless now, so the file is cut through a new one. If that fails too, the first
+    // failure is still the one to report.
+    cut(handle.path, handle.synced_size) catch _ {}
+    fail e
+  }
+
+  handle.synced_size = handle.size
+  @note(:synced(name))
+}
+
+fn cut(path: Path, size: Size) {
+  file = io.open_to_write(path, create: false)
+  file.resize(size)
+  file.sync()
+}
+
+pub fn Drive.empty(edit self, name: StoreFile) {
+  edit handle = @handle(name)
+  handle.file.resize(0)
+  (handle.size, handle.synced_size) = (0, 0)
+  @note(:emptied(name))
+}
+
+// A page's `place` is its position in the data file. Only shadow paging moves pages, and otherwise
+// the place is the page's number.
+pub fn Drive.write_page(
+  edit self,
+  number: page.Number,
+  place: Size,
+  image: page.Image,
+  reason: Reason,
+) {
+  @write(:data, place * page.size, page.encode(number, image), :page(number, reason))
+}
+
+// Returns none if nothing was ever written at that place.
+pub fn Drive.read_page(edit self, number: page.Number, place: Size) -> page.Image? {
+  at = place * page.size
+  if at >= @size(:data) { return none }
+  block = @read(:data, at, page.size) else fail Damaged { problem: "page {number} is cut short" }
+  @note(:read_page(number))
+
+  // Pages leave memory in any order, so the file can have gaps.
+  if block.all(byte => byte == 0) { return none }
+  image = page.decode(number, block) else fail Damaged { problem: "page {number} is corrupt" }
+  image
+}
+
+pub fn Drive.arm(edit self, kill: Kill) { @kill = kill }
+
+pub fn Drive.note(edit self, event: Event) { @events.push(event) }
+
+// Returns what has happened since the last call.
+pub fn Drive.take_events(edit self) -> List<Event> { replace(edit @events, []) }

@@ -1,0 +1,38 @@
+// What the engine did, in the terms that a student is shown.
+import ./page
+
+pub table StoreFile | file_name: Str {
+  data              | "data"
+  log               | "log"
+  table_a           | "table-a"
+  table_b           | "table-b"
+}
+
+// Why a page was written to the data file.
+pub type Reason = shadow | steal | force | evict | checkpoint | undo | redo
+
+pub type Write = page(number: page.Number, reason: Reason) | page_table
+
+pub type Event =
+  | read_page(page.Number)
+  | wrote(write: Write, bytes: Size)
+  | tore(write: Write, bytes: Size)  // The kill came when only these bytes had been written.
+  | synced(StoreFile)
+  | emptied(StoreFile)
+
+pub fn Write.describe(self) -> Text {
+  match self {
+    :page(number, reason) => "write page {number} ({reason.name})"
+    :page_table => "write page table"
+  }
+}
+
+pub fn Event.describe(self) -> Text {
+  match self {
+    :read_page(number) => "read page {number}"
+    :wrote(write, _) => write.describe()
+    :tore(write, _) => "TORN {write.describe()}"
+    :synced(file) => "sync {file.file_name}"
+    :emptied(file) => "empty {file.file_name}"
+  }
+}
