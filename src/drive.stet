@@ -41,6 +41,9 @@ fn Drive.handle(self, name: StoreFile) -> edit Handle {
 
 pub fn Drive.size(self, name: StoreFile) -> Size { @handle(name).size }
 
+// How long the file was when it was last synced.
+pub fn Drive.synced_size(self, name: StoreFile) -> Size { @handle(name).synced_size }
+
 // Returns none if the file ends first.
 pub fn Drive.read(self, name: StoreFile, at: Size, size: Size) -> List<u8>? {
   if size > @size(name) - at { return none }

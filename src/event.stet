@@ -1,4 +1,5 @@
 // What the engine did, in the terms that a student is shown.
+import ./log_entry { Entry }
 import ./page
 
 pub table StoreFile | file_name: Str {
@@ -11,7 +12,7 @@ pub table StoreFile | file_name: Str {
 // Why a page was written to the data file.
 pub type Reason = shadow | steal | force | evict | checkpoint | undo | redo
 
-pub type Write = page(number: page.Number, reason: Reason) | page_table
+pub type Write = page(number: page.Number, reason: Reason) | log(Entry) | page_table
 
 pub type Event =
   | read_page(page.Number)
@@ -23,6 +24,7 @@ pub type Event =
 pub fn Write.describe(self) -> Text {
   match self {
     :page(number, reason) => "write page {number} ({reason.name})"
+    :log(entry) => "log {entry.describe()}"
     :page_table => "write page table"
   }
 }

@@ -1,0 +1,64 @@
+// The log: a file of records that only grows, until a checkpoint or a recovery empties it.
+import bytes { Bytes }
+import ./drive { Damaged, Drive }
+import ./envelope
+import ./log_entry { Entry, is_needed }
+import ./page
+import ./policy { Policy }
+
+// The image is empty for a commit or an abort.
+data Record { entry: Entry, image: page.Image }
+
+Record is Bytes { is_saved = true }
+
+// An entry, and where its record starts in the log.
+pub data Located { entry: Entry, at: Size }
+
+// Adds a record, which isn't durable until the log is synced, and returns its position.
+pub fn append(edit drive: Drive, policy: Policy, entry: Entry, image: page.Image = []) -> Size {
+  // A policy records only the kinds of information that it needs.
+  proved require is_needed(entry.kind, policy)
+
+  at = drive.size(:log)
+  drive.write(:log, at, envelope.wrap(at, bytes.encode(Record { entry, image })), :log(entry))
+  at
+}
+
+// Syncs the log, unless the record at that position is on the disk already.
+pub fn make_durable(edit drive: Drive, at: Size) {
+  if at >= drive.synced_size(:log) { drive.sync(:log) }
+}
+
+// Returns the record at that position and where the next one starts, or none if it isn't whole.
+fn read(drive: Drive, at: Size) -> (Record, Size)? {
+  contents = try envelope.read(drive, :log, at)
+  record = bytes.try_decode<Record>(contents) else fail damaged(at)
+  (record, at + envelope.header_size + contents.size)
+}
+
+fn damaged(at: Size) -> Damaged { Damaged { problem: "the log is corrupt at byte {at}" } }
+
+pub fn read_image(drive: Drive, at: Size) -> page.Image {
+  (record, _) = read(drive, at) else fail damaged(at)
+  record.image
+}
+
+// Lists the whole records. A crash can leave a torn one after them, of which `torn_bytes` remain.
+pub data Contents { entries: List<Located>, torn_bytes: Size }
+
+pub fn scan(drive: Drive) -> Contents {
+  var entries = List<Located>(), at: Size = 0
+  while read(drive, at) is some((record, next)) {
+    entries.push(Located { entry: record.entry, at })
+    at = next
+  }
+
+  Contents { entries, torn_bytes: drive.size(:log) - at }
+}
+
+// The caller has to have synced every page that the log describes. The sync here keeps old records
+// from coming back among new ones after a power cut.
+pub fn empty(edit drive: Drive) {
+  drive.empty(:log)
+  drive.sync(:log)
+}

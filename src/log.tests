@@ -1,0 +1,46 @@
+import system { FakeDisk }
+
+with Fs, Disk, FileInfo, FileControl = FakeDisk.new()
+
+const full = Policy { steals: true, forces: false }
+const change = Entry { transaction: 1, kind: :new_page(4) }
+const commit = Entry { transaction: 1, kind: :commit }
+
+fn open_log(contents: [u8]) -> Drive {
+  Fs.files["store/log"] = copy contents
+  Drive.open("store", [:log])
+}
+
+test "records read back in order" {
+  var drive = open_log([])
+  first = append(edit drive, full, change, [1, 2, 3])
+  second = append(edit drive, full, commit)
+  expect scan(drive) == Contents {
+    entries: [Located { entry: change, at: first }, Located { entry: commit, at: second }],
+    torn_bytes: 0,
+  }
+
+  expect read_image(drive, first) == [1, 2, 3]
+
+  empty(edit drive)
+  expect scan(drive) == Contents { entries: [], torn_bytes: 0 }
+}
+
+test "a record that's cut anywhere ends the log" {
+  var drive = open_log([])
+  _ = append(edit drive, full, change, [1, 2, 3])
+  second = append(edit drive, full, commit)
+  whole = copy Fs.files["store/log"]
+  for size in second..whole.size {
+    expect scan(open_log(whole[..size]))
+      == Contents { entries: [Located { entry: change, at: 0 }], torn_bytes: size - second }
+  }
+}
+
+test "a record is only synced once" {
+  var drive = open_log([])
+  at = append(edit drive, full, commit)
+  make_durable(edit drive, at)
+  make_durable(edit drive, at)
+  expect drive.take_events().map(event => event.describe()) == ["log T1 commit", "sync log"]
+}
