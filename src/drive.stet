@@ -15,7 +15,7 @@ pub data Killed {}
 // A file holds something that no crash could have left there.
 pub data Damaged { problem: Text }
 
-type Handle { path: Path, file: io.File, size: Size, synced_size: Size }
+type Handle { path: Path, file: io.File, size: Size, synced_size: Size, has_changes: Bool = false }
 
 pub type Drive { handles: Map<StoreFile, Handle>, events: List<Event> = [], kill: Kill? = none }
 
@@ -69,6 +69,7 @@ pub fn Drive.write(edit self, name: StoreFile, at: Size, bytes: [u8], write: Wri
 fn Handle.write(edit self, at: Size, bytes: [u8]) {
   @file.write_at(at, bytes)
   @size = max(@size, at + bytes.size)
+  @has_changes = true
 }
 
 pub fn Drive.sync(edit self, name: StoreFile) {
@@ -83,8 +84,13 @@ pub fn Drive.sync(edit self, name: StoreFile) {
     fail e
   }
 
-  handle.synced_size = handle.size
+  (handle.synced_size, handle.has_changes) = (handle.size, false)
   @note(:synced(name))
+}
+
+// Syncs the file, unless it hasn't changed since its last sync.
+pub fn Drive.sync_changes(edit self, name: StoreFile) {
+  if @handle(name).has_changes { @sync(name) }
 }
 
 fn cut(path: Path, size: Size) {
@@ -96,7 +102,7 @@ fn cut(path: Path, size: Size) {
 pub fn Drive.empty(edit self, name: StoreFile) {
   edit handle = @handle(name)
   handle.file.resize(0)
-  (handle.size, handle.synced_size) = (0, 0)
+  (handle.size, handle.synced_size, handle.has_changes) = (0, 0, true)
   @note(:emptied(name))
 }
 

@@ -14,12 +14,24 @@ pub type Reason = shadow | steal | force | evict | checkpoint | undo | redo
 
 pub type Write = page(number: page.Number, reason: Reason) | log(Entry) | page_table
 
+// What recovery makes of a transaction that it finds in the log.
+pub table Verdict | description: Str {
+  keep            | "committed: keep"
+  redo            | "committed: redo"
+  undo            | "unfinished: undo"
+  ignore          | "unfinished: ignore"
+  aborted         | "aborted: ignore"
+}
+
 pub type Event =
   | read_page(page.Number)
   | wrote(write: Write, bytes: Size)
   | tore(write: Write, bytes: Size)  // The kill came when only these bytes had been written.
   | synced(StoreFile)
   | emptied(StoreFile)
+  | scanned_log(records: Size)
+  | ignored_torn_record
+  | judged(transaction: Int, verdict: Verdict)
 
 pub fn Write.describe(self) -> Text {
   match self {
@@ -36,5 +48,8 @@ pub fn Event.describe(self) -> Text {
     :tore(write, _) => "TORN {write.describe()}"
     :synced(file) => "sync {file.file_name}"
     :emptied(file) => "empty {file.file_name}"
+    :scanned_log(records) => "scan {records.with_noun("log record", "log records")}"
+    :ignored_torn_record => "ignore a torn record"
+    :judged(transaction, verdict) => "T{transaction} {verdict.description}"
   }
 }

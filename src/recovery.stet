@@ -1,0 +1,97 @@
+// Recovery from a log. It only copies whole pages from the log to the data file, and empties the
+// log last, so if it's interrupted it can simply start again.
+import ./drive { Drive }
+import ./event { Event, Reason }
+import ./log { Located }
+import ./log_entry { Entry, Kind }
+import ./policy { Policy }
+
+spec fn has_record(entries: [Located], transaction: Int, kind: Kind) -> Bool {
+  any located in entries {
+    located.entry.transaction == transaction and located.entry.kind == kind
+  }
+}
+
+// The transactions that have a record of that kind.
+fn transactions_with(entries: [Located], kind: Kind) -> Set<Int> {
+  claim every transaction: Int {
+    result.has(transaction) == has_record(entries, transaction, kind)
+  }
+
+  var found = Set<Int>()
+  for located in entries {
+    if located.entry.kind == kind { found.add(located.entry.transaction) }
+  }
+
+  found
+}
+
+// The new pages of committed transactions, oldest first, so that a page's latest version wins.
+fn records_to_redo(entries: [Located]) -> List<Located> {
+  claim result == entries.filter(located => {
+    located.entry.kind is :new_page(_) and has_record(entries, located.entry.transaction, :commit)
+  })
+
+  committed = transactions_with(entries, :commit)
+  entries.filter(located => {
+    located.entry.kind is :new_page(_) and committed.has(located.entry.transaction)
+  })
+}
+
+// The old pages of the transaction that never ended. Their order doesn't matter, as a transaction
+// logs each old page once, and only the last one in a log can be unfinished.
+fn records_to_undo(entries: [Located]) -> List<Located> {
+  claim result == entries.filter(located => {
+    located.entry.kind is :old_page(_)
+      and not has_record(entries, located.entry.transaction, :commit)
+      and not has_record(entries, located.entry.transaction, :abort)
+  })
+
+  committed = transactions_with(entries, :commit)
+  aborted = transactions_with(entries, :abort)
+  entries.filter(located => {
+    located.entry.kind is :old_page(_)
+      and not committed.has(located.entry.transaction)
+      and not aborted.has(located.entry.transaction)
+  })
+}
+
+pub fn recover(edit drive: Drive, policy: Policy) {
+  if drive.size(:log) == 0 { return }
+  contents = log.scan(drive)
+  drive.note(:scanned_log(contents.entries.size))
+  if contents.torn_bytes > 0 { drive.note(:ignored_torn_record) }
+  note_verdicts(edit drive, contents.entries, policy)
+
+  protection = policy.protection()
+  if protection.has_redo {
+    restore(edit drive, records_to_redo(contents.entries), :redo)
+  }
+
+  if protection.has_undo {
+    restore(edit drive, records_to_undo(contents.entries), :undo)
+  }
+
+  drive.sync_changes(:data)
+  log.empty(edit drive)
+}
+
+fn restore(edit drive: Drive, records: [Located], reason: Reason) {
+  for located in records {
+    (:old_page(number) | :new_page(number)) = located.entry.kind else panic("only pages are chosen")
+    drive.write_page(number, number, log.read_image(drive, located.at), reason)
+  }
+}
+
+// Says what the log shows of each transaction, and what the policy has to do about it.
+fn note_verdicts(edit drive: Drive, entries: [Located], policy: Policy) {
+  var last_kinds = Map<Int, Kind>()
+  for located in entries { last_kinds[located.entry.transaction] = located.entry.kind }
+  for transaction, kind in last_kinds {
+    drive.note(:judged(transaction, match kind {
+      :commit => if policy.forces { :keep } else { :redo }
+      :abort => :aborted
+      :old_page(_) | :new_page(_) => if policy.steals { :undo } else { :ignore }
+    }))
+  }
+}

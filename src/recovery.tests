@@ -1,0 +1,69 @@
+import system { FakeDisk }
+
+with Fs, Disk, FileInfo, FileControl = FakeDisk.new()
+
+// Logs each record with an image of one byte, recovers, and returns the drive.
+fn recovered(policy: Policy, records: [(Int, Kind, u8)]) -> Drive {
+  Fs.files["store/data"] = []
+  Fs.files["store/log"] = []
+  var drive = Drive.open("store", [:data, :log])
+  for (transaction, kind, byte) in records {
+    _ = log.append(edit drive, policy, Entry { transaction, kind }, [byte])
+  }
+
+  _ = drive.take_events()
+  recover(edit drive, policy)
+  drive
+}
+
+fn steps(edit drive: Drive) -> List<Text> { drive.take_events().map(event => event.describe()) }
+
+test "an undo log puts back the old pages of the unfinished transaction" {
+  var drive = recovered(Policy { steals: true, forces: true }, [
+    (1, :old_page(0), 10),
+    (1, :commit, 0),
+    (2, :old_page(1), 20),
+  ])
+  expect steps(edit drive) == [
+    "scan 3 log records",
+    "T1 committed: keep",
+    "T2 unfinished: undo",
+    "write page 1 (undo)",
+    "sync data",
+    "empty log",
+    "sync log",
+  ]
+  expect drive.read_page(1, 1) == [20]
+}
+
+test "a redo log writes the new pages of committed transactions, in order" {
+  var drive = recovered(Policy { steals: false, forces: false }, [
+    (1, :new_page(0), 11),
+    (1, :commit, 0),
+    (2, :new_page(0), 12),
+    (2, :commit, 0),
+    (3, :new_page(0), 13),
+  ])
+  expect steps(edit drive).has("T3 unfinished: ignore")
+  expect drive.read_page(0, 0) == [12]
+}
+
+test "a full log doesn't undo an aborted transaction over a later commit" {
+  var drive = recovered(Policy { steals: true, forces: false }, [
+    (1, :old_page(0), 10),
+    (1, :new_page(0), 11),
+    (1, :abort, 0),
+    (2, :old_page(0), 10),
+    (2, :new_page(0), 12),
+    (2, :commit, 0),
+    (3, :old_page(1), 20),
+    (3, :new_page(1), 21),
+  ])
+  expect drive.read_page(0, 0) == [12]
+  expect drive.read_page(1, 1) == [20]
+}
+
+test "an empty log needs no steps" {
+  var drive = recovered(Policy { steals: true, forces: false }, [])
+  expect steps(edit drive).is_empty()
+}
