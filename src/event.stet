@@ -32,6 +32,7 @@ pub type Event =
   | scanned_log(records: Size)
   | ignored_torn_record
   | judged(transaction: Int, verdict: Verdict)
+  | chose_table(file: StoreFile, version: Int)
 
 pub fn Write.describe(self) -> Text {
   match self {
@@ -51,5 +52,6 @@ pub fn Event.describe(self) -> Text {
     :scanned_log(records) => "scan {records.with_noun("log record", "log records")}"
     :ignored_torn_record => "ignore a torn record"
     :judged(transaction, verdict) => "T{transaction} {verdict.description}"
+    :chose_table(file, version) => "use {file.file_name} (version {version})"
   }
 }

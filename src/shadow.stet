@@ -1,0 +1,84 @@
+// Shadow paging, which needs no log. A page table says where each page is in the data file. A
+// commit writes the changed pages to unused places, and then a new table to the spare one of two
+// files. The transaction has committed once that table is whole.
+import bytes { Bytes }
+import ./drive { Damaged, Drive }
+import ./envelope
+import ./event { StoreFile }
+import ./page
+import ./pool { Pool }
+
+data Table { version: Int, places: Map<page.Number, Size> }
+
+Table is Bytes { is_saved = true }
+
+pub type Shadow { table: Table, current: StoreFile, spare: StoreFile }
+
+// What table-a holds in a new store.
+pub fn first_table() -> List<u8> { encode(Table { version: 0, places: Map() }) }
+
+fn encode(table: Table) -> List<u8> { envelope.wrap(0, bytes.encode(table)) }
+
+// Returns none unless the file has a whole table.
+fn load(drive: Drive, current: StoreFile, spare: StoreFile) -> Shadow? {
+  contents = try envelope.read(drive, current, 0)
+  table = bytes.try_decode<Table>(contents)
+    else fail Damaged { problem: "{current.file_name} is corrupt" }
+  Shadow { table, current, spare }
+}
+
+// Takes the newest whole table. No page has to be read or written, as none that it names has
+// changed.
+pub fn recover(edit drive: Drive) -> Shadow {
+  shadow = match (load(drive, :table_a, :table_b), load(drive, :table_b, :table_a)) {
+    (some(a), some(b)) => if a.table.version > b.table.version { a } else { b }
+    (some(only), none) | (none, some(only)) => only
+    (none, none) => fail Damaged { problem: "neither page table is whole" }
+  }
+
+  drive.note(:chose_table(shadow.current, shadow.table.version))
+  if drive.size(shadow.spare) > 0 { drive.empty(shadow.spare) }
+  shadow
+}
+
+pub fn Shadow.page_numbers(self) -> List<page.Number> { @table.places.keys().sorted() }
+
+pub fn Shadow.read_page(self, edit drive: Drive, number: page.Number) -> page.Image {
+  place = @table.places.get(number) else return []
+  drive.read_page(number, place) else fail Damaged { problem: "page {number} is missing" }
+}
+
+// The first `count` places that the table doesn't name.
+fn unused_places(table: Table, count: Size) -> List<Size> {
+  // No committed page is overwritten, and no two new ones share a place.
+  claim result.size == count
+  claim every place in result { not table.places.values().has(place) }
+  claim every i in 1..result.size { result[i - 1] < result[i] }
+
+  used = Set.of(table.places.values())
+  var unused = List<Size>(), place: Size = 0
+  while unused.size < count {
+    if not used.has(place) { unused.push(place) }
+    place += 1
+  }
+
+  unused
+}
+
+// Commits those pages of the pool.
+pub fn Shadow.commit(edit self, edit drive: Drive, pool: Pool, numbers: [page.Number]) {
+  for index, place in unused_places(@table, numbers.size) {
+    number = numbers[index]
+    drive.write_page(number, place, pool.frames[number].image, :shadow)
+    @table.places[number] = place
+  }
+
+  drive.sync(:data)
+  @table.version += 1
+  drive.write(@spare, 0, encode(@table), :page_table)
+  drive.sync(@spare)
+  (@current, @spare) = (@spare, @current)
+
+  // If the old table stayed, later damage to the new one would quietly take this commit back.
+  drive.empty(@spare)
+}
