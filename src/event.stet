@@ -25,6 +25,7 @@ pub table Verdict | description: Str {
 
 pub type Event =
   | read_page(page.Number)
+  | reloaded(page.Number)  // A rollback read the committed page from the log.
   | wrote(write: Write, bytes: Size)
   | tore(write: Write, bytes: Size)  // The kill came when only these bytes had been written.
   | synced(StoreFile)
@@ -45,6 +46,7 @@ pub fn Write.describe(self) -> Text {
 pub fn Event.describe(self) -> Text {
   match self {
     :read_page(number) => "read page {number}"
+    :reloaded(number) => "read page {number} from log"
     :wrote(write, _) => write.describe()
     :tore(write, _) => "TORN {write.describe()}"
     :synced(file) => "sync {file.file_name}"

@@ -1,0 +1,103 @@
+import system { FakeDisk }
+import unix { FakeProcess }
+import ./policy { all_policies }
+
+with Fs, Disk, FileInfo, FileControl = FakeDisk.new(), Process = FakeProcess.new()
+
+const shadow_pages = all_policies[0]
+const undo_log = all_policies[1]
+const redo_log = all_policies[2]
+const full_log = all_policies[3]
+
+fn new_pager(policy: Policy, capacity: Capacity) -> Pager {
+  folder.create("store", policy)
+  var pager = Pager.open("store", capacity)
+  _ = pager.take_events()
+  pager
+}
+
+// Begins a transaction that fills those pages with the byte.
+fn Pager.change(edit self, numbers: [page.Number], byte: u8) {
+  _ = @begin()
+  for number in numbers { @write(number, [byte]) }
+}
+
+fn Pager.steps(edit self) -> Text { @take_events().map(each => each.describe()).join(", ") }
+
+fn commit_steps(policy: Policy, capacity: Capacity) -> Text {
+  var pager = new_pager(policy, capacity)
+  pager.change([0, 1], 1)
+  pager.commit()
+  pager.steps()
+}
+
+test "shadow pages reach the disk before the table that names them" {
+  expect commit_steps(shadow_pages, 2)
+    == "write page 0 (shadow), write page 1 (shadow), sync data, "
+      + "write page table, sync table-b, empty table-a"
+}
+
+test "an undo log is synced before a page is written, and the pages before the commit" {
+  expect commit_steps(undo_log, 1)
+    == "log T1 old page 0, sync log, write page 0 (steal), "
+      + "log T1 old page 1, sync log, write page 1 (force), sync data, log T1 commit, sync log"
+}
+
+test "a redo log commits with one sync, and writes no page" {
+  expect commit_steps(redo_log, 2)
+    == "log T1 new page 0, log T1 new page 1, log T1 commit, sync log"
+}
+
+test "a full log has both versions of a stolen page" {
+  expect commit_steps(full_log, 1)
+    == "log T1 old page 0, log T1 new page 0, sync log, "
+      + "write page 0 (steal), log T1 old page 1, log T1 new page 1, log T1 commit, sync log"
+}
+
+test "without steal, a transaction that doesn't fit is refused and rolled back" {
+  var pager = new_pager(each(shadow_pages, redo_log), 2)
+  expect pager.change([4, 2, 7], 1) fails Refused { wanted: 7, held: [2, 4] }
+  expect pager.pages_needed == 3
+  expect pager.steps() == ""
+  expect pager.read(4).is_empty()
+}
+
+test "an abort brings back the committed pages, wherever they were" {
+  policy = each(all_policies)
+  var pager = new_pager(policy, if policy.steals { each(1, 2) } else { 2 })
+  pager.change([0, 1], 1)
+  pager.commit()
+  pager.change([1, 0, 1], 2)
+  pager.abort()
+  expect pager.read(0) == [1] and pager.read(1) == [1]
+}
+
+test "a crash keeps the committed transaction and drops the open one" {
+  policy = each(all_policies)
+  var pager = new_pager(policy, if policy.steals { each(1, 2) } else { 2 })
+  pager.change([0, 1], 1)
+  pager.commit()
+  pager.change([0, 1], 2)
+  _ = take pager
+  Disk.restart(each(0..10))
+
+  var recovered = Pager.open("store", 1)
+  expect recovered.read(0) == [1] and recovered.read(1) == [1]
+}
+
+test "a checkpoint writes what only the log had" {
+  var pager = new_pager(redo_log, 2)
+  pager.change([0], 1)
+  pager.commit()
+  _ = pager.steps()
+  pager.checkpoint()
+  expect pager.steps() == "write page 0 (checkpoint), sync data, empty log, sync log"
+}
+
+test "a transaction that changes nothing writes nothing" {
+  var pager = new_pager(each(all_policies), 1)
+  pager.change([], 1)
+  pager.commit()
+  pager.checkpoint()
+  expect pager.steps() == ""
+}
