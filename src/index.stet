@@ -32,6 +32,8 @@ pub fn Index.new(take committed: Map<Text, List<slots.Number>>) -> Index {
   Index { committed, free, end }
 }
 
+pub fn Index.committed_keys(self) -> List<Text> { @committed.keys() }
+
 // The record's slots, in order. There are none if there's no such record.
 pub fn Index.slots_of(self, key: Str) -> List<slots.Number> {
   if @pending.get(key) is some(chain) { return chain }

@@ -113,8 +113,14 @@ fn Pager.pinned_besides(self, number: page.Number) -> Int {
   transaction.changed.size - if transaction.changed.has(number) { 1 } else { 0 }
 }
 
-// What the data file has for the page.
-fn Pager.read_saved(edit self, number: page.Number) -> page.Image {
+// The pages that the data file has. Just after the store is opened, no other page holds anything.
+pub fn Pager.saved_pages(self) -> List<page.Number> {
+  if @shadow is some(pages) { return pages.page_numbers() }
+  List.filled_by(@drive.size(:data).ceil_div(page.size), number => number)
+}
+
+// What the data file has for the page, whatever the pool has.
+pub fn Pager.read_saved(edit self, number: page.Number) -> page.Image {
   if @shadow is some(pages) { return pages.read_page(edit @drive, number) }
   @drive.read_page(number, number) else []
 }
