@@ -1,0 +1,111 @@
+// Runs a script on a store, and says what each line did.
+import ./drive { Killed }
+import ./event { Event }
+import ./page
+import ./pager { Refused }
+import ./script { Line, Script, Statement }
+import ./store { Store }
+
+pub data Refusal { transaction: Int, line: Int, wanted: page.Number, held: List<page.Number> }
+
+pub type Outcome =
+  | done
+  | found(key: Text, value: Text?)
+  | committed(transaction: Int)
+  | aborted(transaction: Int)
+  | refused(Refusal)
+  | skipped  // The line belongs to a transaction that was refused.
+  | killed
+
+// The step after the script's last line has no `line`.
+pub data Step { line: Line?, events: List<Event>, outcome: Outcome }
+
+pub data Summary { pages_needed: Int, refusals: List<Refusal> }
+
+type Phase = idle | open | skipping
+
+type Session {
+  store: Store,
+  transaction: Int = 0,
+  phase: Phase = :idle,
+  is_doomed: Bool = false,  // A kill is waiting for its write.
+}
+
+// Passes on each step as soon as it's done. After a kill, the store's files are left as they are.
+pub fn run<E>(take store: Store, script: Script, report: fn(Step) fails E) -> Summary {
+  var session = Session { store }, refusals = List<Refusal>()
+  for line in script.lines {
+    outcome = session.run_line(line)
+    if outcome is :refused(refusal) { refusals.push(refusal) }
+    report(Step { line, events: session.store.take_events(), outcome })
+    if outcome is :killed {
+      return Summary { pages_needed: session.store.pages_needed(), refusals }
+    }
+  }
+
+  outcome = session.finish()
+  report(Step { line: none, events: session.store.take_events(), outcome })
+  Summary { pages_needed: session.store.pages_needed(), refusals }
+}
+
+fn Session.run_line(edit self, line: Line) -> Outcome {
+  if @phase is :skipping and line.statement is not (:kill | :kill_later(_)) {
+    if line.statement is :commit | :abort { @phase = :idle }
+    return :skipped
+  }
+
+  (@perform(line.statement) catch Killed(_) { :killed }) catch Refused(refused) {
+    @phase = :skipping
+    :refused(Refusal {
+      transaction: @transaction,
+      line: line.number,
+      wanted: refused.wanted,
+      held: refused.held,
+    })
+  }
+}
+
+fn Session.perform(edit self, statement: Statement) -> Outcome {
+  match statement {
+    :begin => {
+      @transaction = @store.begin()
+      @phase = :open
+    }
+    :put(key, value) => @store.put(key, value)
+    :get(key) => return :found(key, @store.get(key))
+    :delete(key) => @store.delete(key)
+    :commit => {
+      @store.commit()
+      @phase = :idle
+      return :committed(@transaction)
+    }
+    :abort => {
+      @store.abort()
+      @phase = :idle
+      return :aborted(@transaction)
+    }
+    :checkpoint => @store.checkpoint()
+    :kill => return :killed
+    :kill_later(kill) => {
+      @store.arm(kill)
+      @is_doomed = true
+    }
+  }
+
+  :done
+}
+
+// Shuts down cleanly, unless a kill is still waiting for a write that this policy never made.
+fn Session.finish(edit self) -> Outcome {
+  if @is_doomed { return :killed }
+  outcome: Outcome = if @phase is :open { @perform(:abort) } else { :done }
+  @store.checkpoint()
+  outcome
+}
+
+pub fn Refusal.explain(self) -> Text {
+  pages = @held.map(number => "{number}").join(", ")
+  noun = if @held.size == 1 { "page" } else { "pages" }
+  "T{@transaction} refused at line {@line}: no room for page {@wanted}, "
+    + "as no-steal can't release {noun} {pages}"
+}
