@@ -1,0 +1,42 @@
+// What the commands print about one store.
+import ./event { Event }
+import ./policy { Policy }
+import ./session { Step }
+
+pub fn heading(policy: Policy) -> Text { "{policy.protection().title} ({policy.switches()})" }
+
+fn indented(events: [Event]) -> Text { events.map(each => "  {each.describe()}\n").join("") }
+
+pub fn recovery(policy: Policy, steps: [Event]) -> Text {
+  "recovery: {heading(policy)}\n"
+    + if steps.is_empty() { "  nothing to do\n" } else { indented(steps) }
+}
+
+// What the step has to tell the user, if anything.
+fn answer(step: Step) -> Text? {
+  match step.outcome {
+    :done | :skipped => none
+    :found(key, some(value)) => "{key} = {value}"
+    :found(key, none) => "{key} is absent"
+    :committed(transaction) => "T{transaction} committed"
+    :aborted(transaction) => "T{transaction} aborted"
+    :refused(refusal) => refusal.explain()
+    :killed => if step.line is some(line) {
+      "killed at line {line.number}"
+    } else {
+      "killed at the end"
+    }
+  }
+}
+
+pub fn step(done: Step, is_traced: Bool) -> Text {
+  var text = ""
+  if is_traced {
+    text.add(if done.line is some(line) { "{line.number}: {line.text}\n" } else { "end\n" })
+    if done.outcome is :skipped { text.add("  skipped\n") }
+    text.add(indented(done.events))
+  }
+
+  if answer(done) is some(said) { text.add("{said}\n") }
+  text
+}
