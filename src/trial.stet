@@ -1,0 +1,89 @@
+// One policy's turn in a comparison: a new store, the script, a recovery and what was left.
+import ./event { Event }
+import ./folder
+import ./policy { Policy }
+import ./pool { Capacity }
+import ./script { Script }
+import ./session { Refusal, Step }
+import ./store { Store }
+
+pub data Trial {
+  policy: Policy,
+  steps: List<Step>,
+  refusals: List<Refusal>,
+  pages_needed: Int,  // With this much memory, nothing is refused.
+  recovery_steps: List<Event>,
+  records: Map<Text, Text>,
+}
+
+// Makes its stores in the folder `scratch`.
+pub fn run(scratch: Path, policy: Policy, script: Script, memory: Capacity) -> Trial {
+  name = policy.protection().name
+  path: Path = "{scratch}/{name}"
+  folder.create(path, policy)
+  var steps = List<Step>()
+  summary = session.run(Store.open(path, memory), script, step => steps.push(step))
+
+  var recovered = Store.open(path, memory), records = Map<Text, Text>()
+  recovered.each_record((key, value) => { records[key] = value })
+
+  // A refused transaction never shows its full size, so that takes a run with no limit.
+  pages_needed = if summary.refusals.is_empty() {
+    summary.pages_needed
+  } else {
+    roomy: Path = "{scratch}/{name}-roomy"
+    folder.create(roomy, policy)
+    session.run(Store.open(roomy, Int.max_value()), script, _ => {}).pages_needed
+  }
+
+  Trial {
+    policy,
+    steps,
+    refusals: summary.refusals,
+    pages_needed,
+    recovery_steps: recovered.recovery_steps,
+    records,
+  }
+}
+
+pub table Measure | label: Str {
+  pages_read      | "pages read"
+  pages_written   | "data pages written"
+  old_pages       | "old pages logged (undo)"
+  new_pages       | "new pages logged (redo)"
+  endings         | "commits and aborts logged"
+  page_tables     | "page tables written"
+  bytes           | "bytes written"
+  syncs           | "syncs"
+}
+
+// How much the event adds to the measure.
+fn Measure.of(self, happened: Event) -> Int {
+  match happened {
+    :wrote(write, bytes) | :tore(write, bytes) => {
+      counted: Measure = match write {
+        :page(_, _) => :pages_written
+        :page_table => :page_tables
+        :log(entry) => match entry.kind {
+          :old_page(_) => :old_pages
+          :new_page(_) => :new_pages
+          :commit | :abort => :endings
+        }
+      }
+
+      if self is :bytes { bytes } else if self == counted { 1 } else { 0 }
+    }
+    :read_page(_) | :reloaded(_) => if self is :pages_read { 1 } else { 0 }
+    :synced(_) => if self is :syncs { 1 } else { 0 }
+    :emptied(_) | :scanned_log(_) | :ignored_torn_record | :judged(_, _) | :chose_table(_, _) => 0
+  }
+}
+
+// The cost of running the script, with its shutdown and without its recovery.
+pub fn Trial.cost(self, measure: Measure) -> Int {
+  @steps.sum(step => step.events.sum(happened => measure.of(happened)))
+}
+
+pub fn Trial.recovery_cost(self, measure: Measure) -> Int {
+  @recovery_steps.sum(happened => measure.of(happened))
+}
