@@ -46,7 +46,7 @@ pub fn Write.describe(self) -> Text {
 pub fn Event.describe(self) -> Text {
   match self {
     :read_page(number) => "read page {number}"
-    :reloaded(number) => "read page {number} from log"
+    :reloaded(number) => "reload page {number} (log)"
     :wrote(write, _) => write.describe()
     :tore(write, _) => "TORN {write.describe()}"
     :synced(file) => "sync {file.file_name}"

@@ -3,18 +3,21 @@ import cli
 import error
 import io
 import system
+import ./comparison
 import ./drive { Damaged, Killed }
 import ./folder { InUse, NotAStore }
 import ./pager { Refused }
-import ./policy { Policy }
+import ./policy { Policy, all_policies }
 import ./pool { Capacity }
 import ./report
 import ./script { Mistake, Script }
 import ./session
 import ./store { Store }
+import ./trial
 
 // Runs transactions under four page-writing policies, and compares what they cost.
 type Command =
+  | compare(script: cli.FileOrDash, CompareOptions)  // run a script under all four policies
   | create(store: cli.File, Switches)  // make an empty store with one policy
   | run(store: cli.File, script: cli.FileOrDash, RunOptions)  // run a script on a store
   | recover(store: cli.File)  // recover a store, and print the steps
@@ -29,6 +32,11 @@ data Switches {
 
 const default_memory = 2
 
+data CompareOptions {
+  memory: Capacity = default_memory,  // how many pages fit in memory
+  summary: Bool,                      // print only the totals
+}
+
 data RunOptions {
   memory: Capacity = default_memory,  // how many pages fit in memory
   trace: Bool,                        // print every read, write and sync
@@ -36,6 +44,7 @@ data RunOptions {
 
 Command is cli.Cli
 Switches is cli.Cli { steal as "--steal", force as "--force" }
+CompareOptions is cli.Cli { memory as "-m --memory PAGES" }
 RunOptions is cli.Cli { memory as "-m --memory PAGES" }
 
 const exit_refused: u8 = 1
@@ -47,6 +56,14 @@ data UnreadableScript { cause: io.Error }
 fn read_script(path: Path?) -> Script {
   source = io.reader_or_stdin(path).read_all() catch cause { fail UnreadableScript { cause } }
   script.parse(source)
+}
+
+fn compare(script: Script, options: CompareOptions) {
+  trials = io.with_temp_folder(scratch => {
+    all_policies.map(policy => trial.run(scratch, policy, script, options.memory))
+  })
+
+  io.write_stdout(comparison.render(trials, options.memory, options.summary))
 }
 
 fn run_script(path: Path, script: Script, options: RunOptions) -> u8 {
@@ -66,6 +83,7 @@ fn run_script(path: Path, script: Script, options: RunOptions) -> u8 {
 
 fn perform(command: Command) -> u8 {
   match command {
+    :compare(source, options) => compare(read_script(source.path()), options)
     :create(path, switches) => {
       policy = Policy { steals: switches.steal is :yes, forces: switches.force is :yes }
       folder.create(path.path(), policy)

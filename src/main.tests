@@ -16,7 +16,7 @@ fn with_store(policy: Policy, scene: fn()) {
 }
 
 test "records last from one run to the next" with scenarios {
-  with_store(each(policy.all_policies), () => {
+  with_store(each(all_policies), () => {
     expect run_command("run s -", five_records) == CommandResult { stdout: "T1 committed\n" }
     expect run_command("run s -", "begin\ndelete a\nput e two words\ncommit\nget a\nget e")
       == CommandResult { stdout: "T1 committed\na is absent\ne = two words\n" }
@@ -70,7 +70,7 @@ fn complaint(exit_code: Int, message: Str) -> CommandResult {
 }
 
 test "a script with a mistake doesn't run at all" with scenarios {
-  with_store(policy.all_policies[0], () => {
+  with_store(all_policies[0], () => {
     expect run_command("run s -", five_records + "put f 6")
       == complaint(2, "line 8: no transaction is open, so begin one first")
     expect run_command("show s") == CommandResult {}
@@ -90,11 +90,52 @@ test "each kind of failure has its message and exit code" with scenarios {
 }
 
 test "two runs at once act as if one ran after the other" with scenarios {
-  with_store(each(policy.all_policies), () => {
+  with_store(each(all_policies), () => {
     write_file("first", "begin\nput a 1\nput b 1\ncommit")
     write_file("second", "begin\nput a 2\nput c 2\ncommit")
     check_concurrent("run s first", each("run s second", "show s"), reads: ["show s"], busy: [
       "another run is using the store",
     ])
+  })
+}
+
+const transfer: [u8] = embed "../examples/transfer.txt"
+const transfer_compared: [u8] = embed "../examples/transfer.out"
+
+test "the example is compared as examples/transfer.out shows" with scenarios {
+  with_tool(() => {
+    expect run_command("compare -", transfer)
+      == CommandResult { stdout: transfer_compared.utf8_lossy() }
+  })
+}
+
+// The four policies' cells in the first row that has the label.
+fn row(output: Str, label: Str) -> List<Text> {
+  line = output.lines().first_where(line => line.starts_with(label)) else panic("no such row")
+  line[label.size..].words().map(word => "{word}")
+}
+
+test "with the memory that they need, no policy refuses" with scenarios {
+  with_tool(() => {
+    output = run_command("compare - --memory 3 --summary", transfer).stdout
+    expect row(output, "memory needed (pages)") == ["3", "1", "3", "1"]
+    expect row(output, "transactions refused") == ["0", "0", "0", "0"]
+    expect not output.contains("SCRIPT") and not output.contains("REFUSALS")
+  })
+}
+
+test "the same write falls before one policy's commit and after another's" with scenarios {
+  with_tool(() => {
+    output = run_command("compare -", "begin\nput ann 1\nkill after write 1\ncommit").stdout
+    expect row(output, "records afterwards") == ["0", "0", "0", "0"]
+    later = run_command("compare -", "begin\nkill after write 2\nput ann 1\ncommit").stdout
+    expect row(later, "commits acknowledged") == ["0", "0", "0", "0"]
+    expect row(later, "ann") == ["1", "(absent)", "1", "(absent)"]
+  })
+}
+
+test "an empty script costs nothing" with scenarios {
+  with_tool(() => {
+    expect row(run_command("compare -").stdout, "bytes written") == ["0", "0", "0", "0"]
   })
 }

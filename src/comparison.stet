@@ -1,0 +1,111 @@
+// Lays out the four policies' trials side by side.
+import unicode
+import ./event { Event }
+import ./session { Step }
+import ./trial { Measure, Trial }
+
+// A student's own text is cut to this width, so that one long value doesn't push the columns apart.
+const text_width = 24
+
+type Table { trials: [Trial], rows: List<List<Text>> = [] }
+
+// Adds as many rows as the fullest column has cells.
+fn Table.add(edit self, label: Str, cells: fn(Trial) -> List<Text>) {
+  columns = @trials.map(cells)
+  height = columns.map(column => column.size).max() else 0
+  for depth in 0..max(height, 1) {
+    var row: List<Text> = [if depth == 0 { label } else { "" }]
+    for column in columns { row.push(column.get(depth) else "") }
+    @rows.push(row)
+  }
+}
+
+fn Table.add_count(edit self, label: Str, count: fn(Trial) -> Int) {
+  @add(label, trial => [count(trial).with_commas()])
+}
+
+fn Table.add_heading(edit self, title: Str) {
+  if not @rows.is_empty() { @rows.push([]) }
+  @add(title, trial => [trial.policy.protection().title.upper_ascii(), trial.policy.switches()])
+}
+
+fn shorten(text: Str) -> Text { unicode.truncate(text, text_width) }
+
+fn describe_all(events: [Event]) -> List<Text> { events.map(happened => happened.describe()) }
+
+fn step_cells(step: Step) -> List<Text> {
+  outcome: List<Text> = match step.outcome {
+    :done => []
+    :found(_, some(value)) => [shorten("=> {value}")]
+    :found(_, none) => ["=> absent"]
+    :committed(transaction) => ["=> T{transaction} committed"]
+    :aborted(transaction) => ["=> T{transaction} aborted"]
+    :refused(refusal) => ["=> T{refusal.transaction} REFUSED"]
+    :skipped => ["(skipped)"]
+    :killed => ["=> KILLED"]
+  }
+
+  describe_all(step.events) + outcome
+}
+
+fn Table.add_script(edit self) {
+  // A kill at a write can come on a different line under each policy.
+  longest = @trials.max_by(trial => trial.steps.size) else return
+  @add_heading("SCRIPT")
+  for index, step in longest.steps {
+    label = if step.line is some(line) { "{line.number} {shorten(line.text)}" } else { "end" }
+    @add(label, trial => if trial.steps.get(index) is some(own) { step_cells(own) } else { [] })
+  }
+}
+
+fn Table.add_costs(edit self) {
+  @add_heading("COST OF THE RUN")
+  @add_count("commits acknowledged", trial => {
+    trial.steps.count(step => step.outcome is :committed(_))
+  })
+
+  @add_count("transactions refused", trial => trial.refusals.size)
+  @add_count("memory needed (pages)", trial => trial.pages_needed)
+  for measure in Measure.all { @add_count(measure.label, trial => trial.cost(measure)) }
+}
+
+fn Table.add_recovery(edit self, is_summary: Bool) {
+  @add_heading("RECOVERY")
+  if not is_summary {
+    @add("steps", trial => {
+      if trial.recovery_steps.is_empty() { ["none"] } else { describe_all(trial.recovery_steps) }
+    })
+  }
+
+  @add_count("pages repaired", trial => trial.recovery_cost(:pages_written))
+  @add_count("records afterwards", trial => trial.records.size)
+}
+
+fn Table.add_records(edit self) {
+  keys = Set.of(@trials.flat_map(trial => trial.records.keys())).keys().sorted()
+  if keys.is_empty() { return }
+  @add_heading("RECORDS AFTERWARDS")
+  for key in keys {
+    @add(shorten(key), trial => [shorten(trial.records.get(key) else "(absent)")])
+  }
+}
+
+// A summary leaves out each line's writes, the steps of recovery and the records.
+pub fn render(trials: [Trial], memory: Int, is_summary: Bool) -> Text {
+  var table = Table { trials }
+  if not is_summary { table.add_script() }
+  table.add_costs()
+  table.add_recovery(is_summary)
+  if not is_summary { table.add_records() }
+
+  var text = "Each policy has {memory.with_noun("page", "pages")} of memory.\n\n"
+  text.add(unicode.format_table(table.rows, []))
+  if trials.any(trial => not trial.refusals.is_empty()) { text.add("\nREFUSALS\n") }
+  for trial in trials {
+    for refusal in trial.refusals {
+      text.add("{trial.policy.protection().title}: {refusal.explain()}\n")
+    }
+  }
+
+  text
+}
