@@ -15,24 +15,42 @@ pub data Killed {}
 // A file holds something that no crash could have left there.
 pub data Damaged { problem: Text }
 
-type Handle { path: Path, file: io.File, size: Size, synced_size: Size, has_changes: Bool = false }
+// A sync that fails loses its writes, yet they still read back, and no later sync saves them. So
+// this file has a size of 1 during each sync, and a run that finds it so trusts none of the files
+// until it has copied them. A power cut ends the danger, so the flag itself is never synced.
+pub const flag_file = "syncing"
 
-pub type Drive { handles: Map<StoreFile, Handle>, events: List<Event> = [], kill: Kill? = none }
+type Handle { file: io.File, size: Size, synced_size: Size, has_changes: Bool = false }
 
+pub type Drive {
+  flag: io.File,
+  handles: Map<StoreFile, Handle> = Map(),
+  events: List<Event> = [],
+  kill: Kill? = none,
+}
+
+// A killed run may have left writes that can be read but aren't on the disk yet. This saves them,
+// since recovery must not act on something that a power cut could still take away.
 pub fn Drive.open(folder: Path, names: [StoreFile]) -> Drive {
-  var handles = Map<StoreFile, Handle>()
+  var drive = Drive { flag: io.open_to_write("{folder}/{flag_file}", durable: false) }
+  is_suspect = drive.flag.size() > 0
+  drive.flag.resize(1)
   for name in names {
     path: Path = "{folder}/{name.file_name}"
-    file = io.open_to_write(path, create: false)
+    if is_suspect {
+      original = io.open(path)
+      io.save_with(path, add => original.read_with(f: add))
+      drive.note(:copied(name))
+    }
 
-    // A killed run may have left writes that can be read but aren't on the disk yet. Recovery must
-    // not act on something that a power cut could still take away.
+    file = io.open_to_write(path, create: false)
     file.sync()
     size = file.size()
-    handles[name] = Handle { path, file, size, synced_size: size }
+    drive.handles[name] = Handle { file, size, synced_size: size }
   }
 
-  Drive { handles }
+  drive.flag.resize(0)
+  drive
 }
 
 fn Drive.handle(self, name: StoreFile) -> edit Handle {
@@ -76,14 +94,9 @@ pub fn Drive.sync(edit self, name: StoreFile) {
   claim if succeeds { io.File.sync returned _ }
 
   edit handle = @handle(name)
-  handle.file.sync() catch e {
-    // What this sync lost would still read back, and the next run would take it for saved. The
-    // handle is useless now, so the file is cut through a new one. If that fails too, the first
-    // failure is still the one to report.
-    cut(handle.path, handle.synced_size) catch _ {}
-    fail e
-  }
-
+  @flag.resize(1)
+  handle.file.sync()
+  @flag.resize(0)
   (handle.synced_size, handle.has_changes) = (handle.size, false)
   @note(:synced(name))
 }
@@ -91,12 +104,6 @@ pub fn Drive.sync(edit self, name: StoreFile) {
 // Syncs the file, unless it hasn't changed since its last sync.
 pub fn Drive.sync_changes(edit self, name: StoreFile) {
   if @handle(name).has_changes { @sync(name) }
-}
-
-fn cut(path: Path, size: Size) {
-  file = io.open_to_write(path, create: false)
-  file.resize(size)
-  file.sync()
 }
 
 pub fn Drive.empty(edit self, name: StoreFile) {

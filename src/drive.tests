@@ -40,12 +40,19 @@ test "a kill strikes at the write that it names" {
   }
 }
 
-test "what a failed sync lost doesn't read back" {
+test "what reads back after a failed sync is made durable by the next run" {
   var drive = new_drive()
   drive.write_page(0, 0, [1], :force)
   drive.sync(:data)
   drive.write_page(1, 1, [2], :force)
   Fs.failing_syncs = 1
   expect drive.sync(:data) fails io.Error { .. }
-  expect Drive.open("store", [:data]).size(:data) == page.size
+  _ = take drive
+
+  var next = Drive.open("store", [:data])
+  expect next.take_events() == [:copied(:data)]
+  _ = take next
+  Disk.restart(each(0..10))
+  var restarted = Drive.open("store", [:data])
+  expect restarted.read_page(0, 0) == [1] and restarted.read_page(1, 1) == [2]
 }

@@ -30,6 +30,7 @@ pub type Event =
   | tore(write: Write, bytes: Size)  // The kill came when only these bytes had been written.
   | synced(StoreFile)
   | emptied(StoreFile)
+  | copied(StoreFile)  // The last run ended inside a sync, which may have failed.
   | scanned_log(records: Size)
   | ignored_torn_record
   | judged(transaction: Int, verdict: Verdict)
@@ -51,6 +52,7 @@ pub fn Event.describe(self) -> Text {
     :tore(write, _) => "TORN {write.describe()}"
     :synced(file) => "sync {file.file_name}"
     :emptied(file) => "empty {file.file_name}"
+    :copied(file) => "save {file.file_name} afresh"
     :scanned_log(records) => "scan {records.with_noun("log record", "log records")}"
     :ignored_torn_record => "ignore a torn record"
     :judged(transaction, verdict) => "T{transaction} {verdict.description}"

@@ -10,9 +10,9 @@ test "a store remembers its policy, and has a log only if it needs one" {
   expect open("store").policy == policy
   expect io.list_names("store")
     == if policy.forces and not policy.steals {
-      ["data", "policy", "table-a", "table-b"]
+      ["data", "policy", "syncing", "table-a", "table-b"]
     } else {
-      ["data", "log", "policy"]
+      ["data", "log", "policy", "syncing"]
     }
 }
 

@@ -1,5 +1,7 @@
 // These tests run the real main on a simulated machine.
-import server/scenarios { CommandResult, check_concurrent, run_command, write_file }
+import server/scenarios {
+  CommandResult, check_all_or_nothing, check_concurrent, run_command, write_file,
+}
 
 const five_records = "begin\nput a 1\nput b 2\nput c 3\nput d 4\nput e 5\ncommit\n"
 
@@ -137,5 +139,15 @@ test "the same write falls before one policy's commit and after another's" with 
 test "an empty script costs nothing" with scenarios {
   with_tool(() => {
     expect row(run_command("compare -").stdout, "bytes written") == ["0", "0", "0", "0"]
+  })
+}
+
+test "whatever fails, a run's transaction is all there or not at all" with scenarios {
+  policy = each(all_policies)
+  with_store(policy, () => {
+    expect run_command("run s -", five_records + "kill").exit_code == 0
+    write_file("move", "begin\nput a 0\nput e 6\ncommit")
+    memory = if policy.steals { 1 } else { 2 }
+    check_all_or_nothing("run s move --memory {memory}", reads: ["show s"])
   })
 }

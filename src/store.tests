@@ -49,7 +49,10 @@ fn take_steps(edit store: Store, edit model: Map<Text, Text>, steps: [Step], tag
           model.swap_remove(key.name)
           store.delete(key.name)
         }
-        :get(key) => expect store.get(key.name) == model.get(key.name)
+        :get(key) => {
+          found = store.get(key.name)  // A read can be refused too.
+          expect found == model.get(key.name)
+        }
       }
     } catch Refused(_) {
       return false

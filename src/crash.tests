@@ -1,0 +1,169 @@
+// Whatever fails, and whenever, every acknowledged transaction is kept and none is seen in part.
+import io
+import system { FakeDisk }
+import unix { FakeProcess }
+import ./drive { Kill }
+import ./folder
+import ./policy { Policy, all_policies }
+import ./script
+import ./session
+import ./store { Store }
+
+with Fs, Disk, FileInfo, FileControl = FakeDisk.new(), Process = FakeProcess.new()
+
+// Each of these fills a page, so a, b and c are pages 0, 1 and 2. Both halves of a page differ
+// between versions, so that a torn one is neither.
+fn filling(version: Int) -> Text { "{version}".repeat(3500) }
+
+fn put(keys: [Str], version: Int) -> Text {
+  keys.map(key => "put {key} {filling(version)}\n").join("")
+}
+
+// With two pages of memory, this evicts, steals a page twice, aborts after a steal or is refused,
+// rolls back pages that only the log has, reuses freed slots and takes a checkpoint.
+fn workload() -> Text {
+  [
+    "begin\n{put(["a", "b"], 1)}commit\n",
+    "begin\n{put(["b", "c"], 2)}commit\n",
+    "begin\n{put(["c", "b", "a", "d"], 3)}abort\n",
+    "begin\n{put(["c"], 4)}delete a\ncommit\n",
+    "checkpoint\n",
+    "begin\n{put(["b", "c", "e"], 5)}{put(["b", "c"], 6)}commit\n",
+    "begin\n{put(["c"], 7)}commit\n",
+    "begin\n{put(["c", "b"], 8)}",
+  ].join("")
+}
+
+// The records after each of the workload's commits, worked out by hand.
+fn states(policy: Policy) -> List<Text> {
+  common: List<Text> = ["", "a1 b1", "a1 b2 c2", "b2 c4"]
+  common + if policy.steals { ["b6 c6 e5", "b6 c7 e5"] } else { ["b2 c7"] }
+}
+
+// Recovers the store, and lists each record's key and version.
+fn state() -> Text {
+  var opened = Store.open("store", 2), found = List<Text>()
+  opened.each_record((key, value) => {
+    version = value[..1].to_int() else panic("a value is made of digits")
+    expect value == filling(version)
+    found.push("{key}{version}")
+  })
+
+  found.join(" ")
+}
+
+// How far a run got. If it stopped inside a commit, that transaction may go either way.
+type Progress { acknowledged: Int = 0, is_in_commit: Bool = false, has_finished: Bool = false }
+
+fn run_workload(kill: Kill? = none) -> Progress {
+  parsed = script.parse(workload())
+  var progress = Progress {}, done = 0
+  {
+    var opened = Store.open("store", 2)
+    if kill is some(point) { opened.arm(point) }
+    _ = session.run(opened, parsed, step => {
+      if step.outcome is :committed(_) { progress.acknowledged += 1 }
+      if step.outcome is not :killed { done += 1 }
+    })
+  } catch _ {}  // Whatever the failure, the rules have to hold.
+
+  progress.is_in_commit = parsed.lines.get(done) is some(line) and line.statement is :commit
+  progress.has_finished = done > parsed.lines.size
+  progress
+}
+
+// Also checks that what recovery showed stays, and that the store can be used again.
+fn expect_intact(policy: Policy, progress: Progress, seed: Int) {
+  allowed = states(policy)
+  found = state()
+  expect found == allowed[progress.acknowledged]
+    or (progress.is_in_commit and found == allowed[progress.acknowledged + 1])
+
+  Disk.restart(seed)
+  expect state() == found
+  _ = session.run(
+    Store.open("store", 2),
+    script.parse("begin\n{put(["z"], 9)}commit\nkill"),
+    _ => {},
+  )
+  Disk.restart(seed)
+  expect state() == "{found} z9".trim()
+}
+
+fn new_store(policy: Policy) {
+  io.remove_tree("store")
+  folder.create("store", policy)
+}
+
+test "a kill at any write" {
+  policy = each(all_policies)
+  tears = each(false, true)
+  for write in 1..1000 {
+    new_store(policy)
+    progress = run_workload(Kill { write, tears })
+    expect_intact(policy, progress, write)
+    if progress.has_finished {
+      expect write > 10 and progress.acknowledged == states(policy).size - 1
+      return
+    }
+  }
+
+  panic("the workload never finished")
+}
+
+test "a power cut at any change to the disk" {
+  policy = each(all_policies)
+  seed = each(0..8)
+  Disk.garbles_torn_writes = true
+  for changes in 0..1000 {
+    new_store(policy)
+    Disk.power_loss_after = changes
+    progress = run_workload()
+    Disk.restart(seed)
+    expect_intact(policy, progress, seed)
+    if progress.has_finished { return }
+  }
+
+  panic("the workload never finished")
+}
+
+test "a failure of any write or sync" {
+  policy = each(all_policies)
+  seed = each(0..3)
+  for changes in 0..1000 {
+    new_store(policy)
+    Fs.failing_changes = [changes]
+    progress = run_workload()
+    Fs.failing_changes = []
+    expect_intact(policy, progress, seed)
+    if progress.has_finished { return }
+  }
+
+  panic("the workload never finished")
+}
+
+test "a kill, and then a power cut at any point of its recovery" {
+  set_time_limit(120s)
+  policy = each(all_policies)
+  Disk.garbles_torn_writes = true
+  for write in 1..1000 {
+    for changes in 0..1000 {
+      new_store(policy)
+      progress = run_workload(Kill { write, tears: false })
+      if progress.has_finished { return }
+      Disk.power_loss_after = changes
+      has_recovered = {
+        _ = Store.open("store", 2)
+        true
+      } catch _ {
+        false
+      }
+
+      Disk.restart(write + changes)
+      expect_intact(policy, progress, changes)
+      if has_recovered { break }
+    }
+  }
+
+  panic("the workload never finished")
+}
