@@ -37,6 +37,8 @@ pub type Pager {
   begun: Int = 0,
   lock: io.Lock,
 }
+  // Shadow pages protect the one policy that needs neither undo nor redo.
+  claim (@shadow is not none) == (@policy.forces and not @policy.steals)
 
 // Opens the store and recovers it.
 pub fn Pager.open(path: Path, capacity: Capacity) -> Pager {
@@ -175,6 +177,14 @@ fn Pager.unfinished_pages(self, transaction: Transaction) -> List<page.Number> {
 
 // When this returns, the transaction will survive any crash.
 pub fn Pager.commit(edit self) {
+  // With force, the data file is synced before the commit is logged.
+  claim before log.append(_, policy, _, _) { not policy.forces or Drive.sync(_, :data) returned _ }
+
+  // Whatever is logged has been synced by the time that the commit is acknowledged.
+  claim if succeeds {
+    after log.append(_, _, _, _) returned _ { Drive.sync(_, :log) returned _ }
+  }
+
   transaction = @transaction.take() else panic("only an open transaction is committed")
   if transaction.changed.is_empty() { return }
   numbers = @unfinished_pages(transaction)

@@ -67,6 +67,15 @@ fn unused_places(table: Table, count: Size) -> List<Size> {
 
 // Commits those pages of the pool.
 pub fn Shadow.commit(edit self, edit drive: Drive, pool: Pool, numbers: [page.Number]) {
+  // The pages are synced before the table that names them is written, and then that is synced.
+  claim before Drive.write(_, _, _, _, write) {
+    write is not :page_table or Drive.sync(_, :data) returned _
+  }
+
+  claim if succeeds {
+    after Drive.write(_, file, _, _, _) returned _ { Drive.sync(_, file) returned _ }
+  }
+
   for index, place in unused_places(@table, numbers.size) {
     number = numbers[index]
     drive.write_page(number, place, pool.frames[number].image, :shadow)
