@@ -52,7 +52,7 @@ old pages logged (undo)    0                        7                     0     
 new pages logged (redo)    0                        0                     4                          5
 commits and aborts logged  0                        2                     2                          2
 page tables written        2                        0                     0                          0
-bytes written              16,430                   20,985                8,613                      13,282
+bytes written              16,430                   21,018                8,631                      13,332
 syncs                      4                        8                     4                          5
 
 RECOVERY                   SHADOW PAGES             UNDO LOG              REDO LOG                   UNDO+REDO LOG

@@ -6,8 +6,11 @@ import ./log_entry { Entry, is_needed }
 import ./page
 import ./policy { Policy }
 
-// The image is empty for a commit or an abort.
-data Record { entry: Entry, image: page.Image }
+data Record {
+  entry: Entry,
+  image: page.Image,  // This is empty for a commit or an abort.
+  synced_size: Size,  // How much of the log was on the disk when this was written.
+}
 
 Record is Bytes { is_saved = true }
 
@@ -20,7 +23,8 @@ pub fn append(edit drive: Drive, policy: Policy, entry: Entry, image: page.Image
   proved require is_needed(entry.kind, policy)
 
   at = drive.size(:log)
-  drive.write(:log, at, envelope.wrap(at, bytes.encode(Record { entry, image })), :log(entry))
+  record = Record { entry, image, synced_size: drive.synced_size(:log) }
+  drive.write(:log, at, envelope.wrap(at, bytes.encode(record)), :log(entry))
   at
 }
 
@@ -53,7 +57,24 @@ pub fn scan(drive: Drive) -> Contents {
     at = next
   }
 
+  if was_synced(drive, at) { fail damaged(at) }
   Contents { entries, torn_bytes: drive.size(:log) - at }
+}
+
+// Whether a later record shows that the log was once whole at that position. If so, no crash tore
+// it, and to end the log there would quietly drop commits.
+fn was_synced(drive: Drive, broken_at: Size) -> Bool {
+  var at = broken_at
+  while at < drive.size(:log) {
+    if read(drive, at) is some((record, next)) {
+      if record.synced_size > broken_at { return true }
+      at = next
+    } else {
+      at += 1
+    }
+  }
+
+  false
 }
 
 // The caller has to have synced every page that the log describes. The sync here keeps old records

@@ -44,3 +44,21 @@ test "a record is only synced once" {
   make_durable(edit drive, at)
   expect drive.take_events().map(event => event.describe()) == ["log T1 commit", "sync log"]
 }
+
+test "a bad record in the middle is torn if it was never synced, and otherwise it's damage" {
+  is_synced = each(false, true)
+  var drive = open_log([])
+  _ = append(edit drive, full, change, [1, 2, 3])
+  second = append(edit drive, full, commit)
+  if is_synced { drive.sync(:log) }
+  _ = append(edit drive, full, commit)
+  var contents = copy Fs.files["store/log"]
+  contents[each(0..second)] ^= 1
+
+  broken = open_log(contents)
+  if is_synced {
+    expect scan(broken) fails Damaged { problem: "the log is corrupt at byte 0" }
+  } else {
+    expect scan(broken) == Contents { entries: [], torn_bytes: contents.size }
+  }
+}
