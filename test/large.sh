@@ -1,0 +1,23 @@
+#!/bin/sh
+# Compares the policies on a transaction of 20,000 records and on a value of 5 MB.
+set -e
+
+# Checks the four policies' numbers in the row that has the label.
+expect_row() {
+  found=$(sed -n "s/^$1  *//p" out | tr -s ' ')
+  [ "$found" = "$2" ] || { echo "$1: expected $2, but got $found"; exit 1; }
+}
+
+awk 'BEGIN { print "begin"; for (i = 0; i < 20000; i++) print "put key" i, i; print "commit\nkill" }' > many
+"$PROGRAM" compare many --memory 1000 --summary > out
+expect_row 'memory needed (pages)' '5,000 1 5,000 1'
+expect_row 'records afterwards' '0 20,000 0 20,000'
+"$PROGRAM" compare many --memory 5000 > out
+expect_row 'records afterwards' '20,000 20,000 20,000 20,000'
+
+head -c 5000000 /dev/zero | tr '\0' x > value
+{ printf 'begin\nput long '; cat value; printf '\ncommit\nkill\n'; } > long
+"$PROGRAM" create store --steal yes --force no
+"$PROGRAM" run store long --memory 100 > out
+"$PROGRAM" show store > out
+{ printf 'long = '; cat value; echo; } | cmp - out
