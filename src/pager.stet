@@ -35,7 +35,7 @@ pub type Pager {
   shadow: Shadow?,
   transaction: Transaction? = none,
   begun: Int = 0,
-  lock: io.Lock,
+  lock: io.Lock,  // This keeps other runs out until the pager is dropped.
 }
   // Shadow pages protect the one policy that needs neither undo nor redo.
   claim (@shadow is not none) == (@policy.forces and not @policy.steals)
@@ -219,6 +219,7 @@ pub fn Pager.abort(edit self) {
     if transaction.stolen.has(number) {
       @pool.remove(number)
       old_page = log.read_image(@drive, transaction.old_pages[number])
+      @drive.note(:reloaded(number))
       @drive.write_page(number, number, old_page, :undo)
     } else if @pool.frames[number].state is :unfinished(some(at)) {
       @pool.replace(number, log.read_image(@drive, at), :logged(at))

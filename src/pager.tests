@@ -72,6 +72,14 @@ test "an abort brings back the committed pages, wherever they were" {
   expect pager.read(0) == [1] and pager.read(1) == [1]
 }
 
+test "an abort undoes a stolen page on the disk before it's logged" {
+  var pager = new_pager(each(undo_log, full_log), 1)
+  pager.change([0, 1], 1)
+  _ = pager.steps()
+  pager.abort()
+  expect pager.steps() == "reload page 0 (log), write page 0 (undo), sync data, log T1 abort"
+}
+
 test "a crash keeps the committed transaction and drops the open one" {
   policy = each(all_policies)
   var pager = new_pager(policy, if policy.steals { each(1, 2) } else { 2 })
