@@ -103,11 +103,14 @@ test "two runs at once act as if one ran after the other" with scenarios {
 
 const transfer: [u8] = embed "../examples/transfer.txt"
 const transfer_compared: [u8] = embed "../examples/transfer.out"
+const torn: [u8] = embed "../examples/torn.txt"
+const torn_compared: [u8] = embed "../examples/torn.out"
 
-test "the example is compared as examples/transfer.out shows" with scenarios {
+test "each example is compared as its .out file shows" with scenarios {
   with_tool(() => {
     expect run_command("compare -", transfer)
       == CommandResult { stdout: transfer_compared.utf8_lossy() }
+    expect run_command("compare -", torn) == CommandResult { stdout: torn_compared.utf8_lossy() }
   })
 }
 
