@@ -21,3 +21,30 @@ SPEC.md is a short brief. These are the choices that its owner may want to chang
 5. The engine never holds more pages than I allowed. It refuses a transaction only when it can
    release none of them, and then it names them all.
 6. The writes and recovery steps that I'm shown are the ones that happened to real files.
+
+## Other rules
+- A refused transaction is rolled back, its remaining lines are skipped, and the script goes on. A
+  kill point among those lines still counts.
+- Reading a page takes room too, so a `get` can get its transaction refused.
+- The least recently used page that the policy can release is the one that leaves memory.
+- A record takes one of a page's four slots for about every 1,000 bytes, and new ones take the lowest
+  free slots. A deleted record's slots are free once the deletion commits.
+- Deleting a record that isn't there does nothing. A transaction that changes nothing writes nothing.
+- A transaction that's killed inside its commit isn't acknowledged, and survives whole or not at all.
+- A kill point acts like a killed process, and not like a power cut: unsynced writes stay in the files.
+- If a policy never makes the write that a kill point names, it's killed after the script's last line.
+- A script that ends with no kill aborts its open transaction and takes a checkpoint, which counts
+  toward its cost. No checkpoint is taken unasked before that, so the log grows until then.
+- A script with a mistake in it doesn't run at all.
+- "Memory needed" is for the script as far as the kill. If a policy refused something, it comes from
+  a second run with no limit on memory.
+- A data page is always written as 4,096 bytes. The log leaves out a page's padding.
+- The work that all policies do alike isn't shown or counted: syncing the files and reading every page
+  to build the index when a store is opened, and setting the flag in the file `syncing`.
+- If a run ended inside a sync, the next one first copies each of the store's files, and needs the
+  disk space for that.
+- A store is opened by one run at a time, and another is turned away at once. `create` takes only a
+  new or empty folder.
+- Damage that no crash could cause is reported where a checksum shows it, and isn't repaired. Damage
+  to the log's last synced records looks like a torn write, and a data page that's been zeroed or cut
+  off under a log looks like one that was never written. Neither is reported.
