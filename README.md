@@ -70,7 +70,7 @@ if the store is damaged or in use, or a file can't be written.
   writing those pages are only tested.
 - The places that are picked for shadow pages are distinct, and aren't in the current page table.
 - A commit syncs the log or the page table after writing to it, before it returns. With force, it
-  syncs the data file before it writes either.
+  syncs the data file after its last page, and before it writes either.
 
 **Checked at run time:** the pool has room each time that a page is added, and each page, log record
 and page table has the right checksum.

@@ -177,8 +177,9 @@ fn Pager.unfinished_pages(self, transaction: Transaction) -> List<page.Number> {
 
 // When this returns, the transaction will survive any crash.
 pub fn Pager.commit(edit self) {
-  // With force, the data file is synced before the commit is logged.
+  // With force, the data file is synced after the last page, and before the commit is logged.
   claim before log.append(_, policy, _, _) { not policy.forces or Drive.sync(_, :data) returned _ }
+  claim before Drive.write_page(_, _, _, _, _) { Drive.sync(_, :data) never called }
 
   // Whatever is logged has been synced by the time that the commit is acknowledged.
   claim if succeeds {

@@ -68,6 +68,7 @@ fn unused_places(table: Table, count: Size) -> List<Size> {
 // Commits those pages of the pool.
 pub fn Shadow.commit(edit self, edit drive: Drive, pool: Pool, numbers: [page.Number]) {
   // The pages are synced before the table that names them is written, and then that is synced.
+  claim before Drive.write_page(_, _, _, _, _) { Drive.sync(_, :data) never called }
   claim before Drive.write(_, _, _, _, write) {
     write is not :page_table or Drive.sync(_, :data) returned _
   }
