@@ -146,6 +146,7 @@ test "an empty script costs nothing" with scenarios {
 }
 
 test "whatever fails, a run's transaction is all there or not at all" with scenarios {
+  set_time_limit(120s)
   policy = each(all_policies)
   with_store(policy, () => {
     expect run_command("run s -", five_records + "kill").exit_code == 0
