@@ -9,6 +9,9 @@ SPEC.md is a short brief. These are the choices that its owner may want to chang
   under all four policies. It can also name a later write, so as to fall inside a commit.
 - **What is "memory"?** Here it is the number of pages that the buffer pool may hold. The index of
   keys and the shadow page table are in memory too, and don't count.
+- **Should an early kill lower "memory needed"?** Here it does. A redo log that's short of memory
+  writes pages sooner, so a kill at a write can strike before the line that would be refused. More
+  memory than is "needed" can then put the kill off, and bring that refusal back.
 
 ## Rules that must always hold
 1. Once I'm told that a transaction committed, it is still there after any crash, even a crash
@@ -36,8 +39,9 @@ SPEC.md is a short brief. These are the choices that its owner may want to chang
 - A script that ends with no kill aborts its open transaction and takes a checkpoint, which counts
   toward its cost. No checkpoint is taken unasked before that, so the log grows until then.
 - A script with a mistake in it doesn't run at all.
-- "Memory needed" is for the script as far as the kill. If a policy refused something, it comes from
-  a second run with no limit on memory.
+- "Memory needed" is the least with which the policy refuses nothing, as far as the kill, whatever
+  `--memory` says. It's 0 if the script uses no page. Finding it can take more runs of the script:
+  one with no limit, and under the redo log, one for each size that a kill at a write might save.
 - A data page is always written as 4,096 bytes. The log leaves out a page's padding.
 - The work that all policies do alike isn't shown or counted: syncing the files and reading every page
   to build the index when a store is opened, and setting the flag in the file `syncing`.

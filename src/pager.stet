@@ -29,7 +29,7 @@ fn Transaction.entry(self, kind: log_entry.Kind) -> Entry { Entry { transaction:
 
 pub type Pager {
   pub readonly policy: Policy,
-  pub readonly pages_needed: Int = 0,  // The smallest pool that would have refused nothing so far.
+  pub readonly pages_needed: Int = 0,  // The most pages that have had to be in memory at once.
   drive: Drive,
   pool: Pool,
   shadow: Shadow?,

@@ -18,9 +18,14 @@ pub type Outcome =
   | killed
 
 // The step after the script's last line has no `line`.
-pub data Step { line: Line?, events: List<Event>, outcome: Outcome }
+pub data Step {
+  line: Line?,
+  events: List<Event>,
+  outcome: Outcome,
+  pages_needed: Int,  // The most pages that have had to be in memory at once, so far.
+}
 
-pub data Summary { pages_needed: Int, refusals: List<Refusal> }
+pub data Summary { refusals: List<Refusal> }
 
 type Phase = idle | open | skipping
 
@@ -37,15 +42,17 @@ pub fn run<E>(take store: Store, script: Script, report: fn(Step) fails E) -> Su
   for line in script.lines {
     outcome = session.run_line(line)
     if outcome is :refused(refusal) { refusals.push(refusal) }
-    report(Step { line, events: session.store.take_events(), outcome })
-    if outcome is :killed {
-      return Summary { pages_needed: session.store.pages_needed(), refusals }
-    }
+    report(session.step(line, outcome))
+    if outcome is :killed { return Summary { refusals } }
   }
 
   outcome = session.finish()
-  report(Step { line: none, events: session.store.take_events(), outcome })
-  Summary { pages_needed: session.store.pages_needed(), refusals }
+  report(session.step(none, outcome))
+  Summary { refusals }
+}
+
+fn Session.step(edit self, line: Line?, outcome: Outcome) -> Step {
+  Step { line, events: @store.take_events(), outcome, pages_needed: @store.pages_needed() }
 }
 
 fn Session.run_line(edit self, line: Line) -> Outcome {

@@ -5,13 +5,14 @@ import ./policy { Policy }
 import ./pool { Capacity }
 import ./script { Script }
 import ./session { Refusal, Step }
+import ./sizing
 import ./store { Store }
 
 pub data Trial {
   policy: Policy,
   steps: List<Step>,
   refusals: List<Refusal>,
-  pages_needed: Int,  // With this much memory, nothing is refused.
+  pages_needed: Int,  // The least memory with which nothing is refused.
   recovery_steps: List<Event>,
   records: Map<Text, Text>,
 }
@@ -27,15 +28,7 @@ pub fn run(scratch: Path, policy: Policy, script: Script, memory: Capacity) -> T
   var recovered = Store.open(path, memory), records = Map<Text, Text>()
   recovered.each_record((key, value) => { records[key] = value })
 
-  // A refused transaction never shows its full size, so that takes a run with no limit.
-  pages_needed = if summary.refusals.is_empty() {
-    summary.pages_needed
-  } else {
-    roomy: Path = "{scratch}/{name}-roomy"
-    folder.create(roomy, policy)
-    session.run(Store.open(roomy, Int.max_value()), script, _ => {}).pages_needed
-  }
-
+  pages_needed = sizing.pages_needed("{scratch}/{name}-sizing", policy, script, steps)
   Trial {
     policy,
     steps,

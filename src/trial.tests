@@ -36,6 +36,45 @@ test "the memory needed is the least with which nothing is refused" {
   expect trial.records.size == if trial.refusals.is_empty() { 12 } else { 0 }
 }
 
+// A transaction that gives each of the one-letter keys the value 1.
+fn put_each(keys: Str) -> Text {
+  "begin\n" + keys.char_list().map(key => "put {key} 1\n").join("") + "commit\n"
+}
+
+// Whether the script is run with no refusal in each size of memory, from one page up.
+fn fits(policy: Policy, source: Str, most: Capacity) -> List<Bool> {
+  List.filled_by(most, index => try_script(policy, source, index + 1).refusals.is_empty())
+}
+
+// With two pages, the redo log writes one to make room, and is killed before it needs a third.
+test "less memory can bring the kill forward, and then less is needed" {
+  policy = each(all_policies)
+  source = put_each("abcde") + "kill after write 1\n" + put_each("fghijklm")
+  needed = if policy.steals { 1 } else if policy.forces { 3 } else { 2 }
+  expect fits(policy, source, 4) == List.filled_by(4, index => index + 1 >= needed)
+  expect try_script(policy, source, each(1..=4)).pages_needed == needed
+}
+
+// Three pages have room for the new page and for both of the committed ones, so neither is written.
+test "more memory can put the kill off, and bring a refusal back" {
+  redo_log = Policy { steals: false, forces: false }
+  source = put_each("abcdefgh") + "kill after write 1\n" + put_each("iaejklm")
+  expect fits(redo_log, source, 5) == [false, true, false, true, true]
+  expect try_script(redo_log, source, each(1..=5)).pages_needed == 2
+}
+
+// With less than three pages, some were written earlier, so the checkpoint ends before the kill.
+test "less memory can put the kill off, and then more is needed than a run with no limit holds" {
+  source = put_each("abcd")
+    + put_each("efgh")
+    + put_each("ijkl")
+    + "kill after write 3\ncheckpoint\n"
+    + put_each("aeim")
+  redo_log = Policy { steals: false, forces: false }
+  expect fits(redo_log, source, 4) == [false, false, true, true]
+  expect try_script(redo_log, source, each(1..=4)).pages_needed == 3
+}
+
 test "reading another page takes room too" {
   source = "begin\nput a 1\nput b 1\nput c 1\nput d 1\ncommit\nbegin\nput e 1\nget a\ncommit"
   trial = try_script(all_policies[0], source, 1)

@@ -1,5 +1,5 @@
 #!/bin/sh
-# Compares the policies on a transaction of 20,000 records and on a value of 5 MB.
+# Compares the policies on transactions of 20,000 records and on a value of 5 MB.
 set -e
 
 # Checks the four policies' numbers in the row that has the label.
@@ -21,3 +21,17 @@ head -c 5000000 /dev/zero | tr '\0' x > value
 "$PROGRAM" run store long --memory 100 > out
 "$PROGRAM" show store > out
 { printf 'long = '; cat value; echo; } | cmp - out
+
+# A kill at a write makes the redo log try sizes of memory, but mustn't make it try thousands. It
+# needs 200 pages to have 200 committed ones to write, and it never has 300.
+for case in '200 200' '300 5,000'; do
+  set -- $case
+  awk -v write="$1" 'BEGIN {
+    for (i = 0; i < 1000; i += 40) {
+      print "begin"; for (j = i; j < i + 40; j++) print "put old" j, j; print "commit"
+    }
+    print "kill after write " write "\nbegin"; for (i = 0; i < 20000; i++) print "put key" i, i
+  }' > doomed
+  timeout 60 "$PROGRAM" compare doomed --summary > out
+  expect_row 'memory needed (pages)' "5,000 1 $2 1"
+done
