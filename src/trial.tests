@@ -1,7 +1,9 @@
 import io
+import sim
 import system { FakeDisk }
 import unix { FakeProcess }
 import ./policy { all_policies }
+import ./workload { Workload, lines_of }
 
 with Fs, Disk, FileInfo, FileControl = FakeDisk.new(), Process = FakeProcess.new()
 
@@ -73,6 +75,24 @@ test "less memory can put the kill off, and then more is needed than a run with 
   redo_log = Policy { steals: false, forces: false }
   expect fits(redo_log, source, 4) == [false, false, true, true]
   expect try_script(redo_log, source, each(1..=4)).pages_needed == 3
+}
+
+type Write = Int where 1 <= it <= 12
+
+test "the memory needed is the first size that fits, wherever a kill at a write falls" (
+  before: Workload,
+  after: Workload,
+  write: Write,
+) {
+  policy = Policy { steals: false, forces: each(false, true) }
+  var lines = lines_of(before) + lines_of(after)
+  lines.insert(Sim.below(lines_of(before).size + 1), "kill after write {write}")
+  source = lines.join("\n")
+  var least = 1
+  while not try_script(policy, source, least).refusals.is_empty() { least += 1 }
+  for memory in [1, least, 99] {
+    expect try_script(policy, source, memory).pages_needed == least
+  }
 }
 
 test "reading another page takes room too" {
