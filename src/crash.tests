@@ -1,13 +1,16 @@
 // Whatever fails, and whenever, every acknowledged transaction is kept and none is seen in part.
 import io
+import sim
 import system { FakeDisk }
 import unix { FakeProcess }
-import ./drive { Kill }
+import ./drive { Kill, Killed }
 import ./folder
+import ./model { Model, Records }
 import ./policy { Policy, all_policies }
-import ./script
+import ./script { Script }
 import ./session
 import ./store { Store }
+import ./workload { Memory, Workload, lines_of }
 
 with Fs, Disk, FileInfo, FileControl = FakeDisk.new(), Process = FakeProcess.new()
 
@@ -21,7 +24,7 @@ fn put(keys: [Str], version: Int) -> Text {
 
 // With two pages of memory, this evicts, steals a page twice, aborts after a steal or is refused,
 // rolls back pages that only the log has, reuses freed slots and takes a checkpoint.
-fn workload() -> Text {
+fn fixed_workload() -> Text {
   [
     "begin\n{put(["a", "b"], 1)}commit\n",
     "begin\n{put(["b", "c"], 2)}commit\n",
@@ -56,7 +59,7 @@ fn state() -> Text {
 type Progress { acknowledged: Int = 0, is_in_commit: Bool = false, has_finished: Bool = false }
 
 fn run_workload(kill: Kill? = none) -> Progress {
-  parsed = script.parse(workload())
+  parsed = script.parse(fixed_workload())
   var progress = Progress {}, done = 0
   {
     var opened = Store.open("store", 2)
@@ -166,4 +169,88 @@ test "a kill, and then a power cut at any point of its recovery" {
   }
 
   panic("the workload never finished")
+}
+
+type Fault = kill_after_write | kill_during_write | power_cut | failed_change
+
+// Recovers the store, and checks it against the model.
+fn open_checked(edit model: Model, memory: Memory) -> Store {
+  var opened = Store.open("store", memory), found: Records = Map()
+  opened.each_record((key, value) => { found[key] = value })
+  model.expect_recovered(found)
+  opened
+}
+
+// Opens the store and runs the script, with a fault once `count` writes or changes to the disk have
+// been made. Those of the recovery count as changes. Returns false if the fault never came.
+fn run_into(fault: Fault, count: Size, edit model: Model, source: Script, memory: Memory) -> Bool {
+  Disk.garbles_torn_writes = true
+  if fault is :power_cut { Disk.power_loss_after = count }
+  if fault is :failed_change { Fs.failing_changes = [count] }
+  var lines_done: Size? = none, has_struck = false
+  {
+    var opened = open_checked(edit model, memory)
+    if fault is :kill_after_write | :kill_during_write {
+      opened.arm(Kill { write: count + 1, tears: fault is :kill_during_write })
+    }
+
+    lines_done = 0
+    _ = session.run(opened, source, step => {
+      model.follow(step)
+      lines_done = lines_done.map(done => done + 1)
+      if step.outcome is :killed { has_struck = true }
+      if step.outcome is :refused(refusal) { expect refusal.held.size == memory }
+    })
+  } catch failure {
+    // A kill that a script's own line didn't set can strike in the shutdown.
+    expect failure is Killed(_) or (failure is io.Error(_) and fault is :power_cut | :failed_change)
+    if lines_done is some(done) { model.stop_at(source.lines.get(done)) }
+    has_struck = true
+  }
+
+  // A run can outlive a failure, such as one in copying a file's permissions.
+  if fault is :failed_change and Fs.failing_changes.is_empty() { has_struck = true }
+  Fs.failing_changes = []
+  if fault is :power_cut { Disk.restart(Sim.below(1000)) }
+  has_struck
+}
+
+test "generated transactions survive a fault at any write or change" (
+  memory: Memory,
+  workload: Workload,
+) {
+  set_time_limit(120s)
+  (policy, fault) = (each(all_policies), each(Fault.all))
+  source = script.parse(lines_of(workload).join("\n"))
+  for count in 0..1000 {
+    new_store(policy)
+    var model = Model.new()
+    has_struck = run_into(fault, count, edit model, source, memory)
+    _ = open_checked(edit model, memory)
+
+    // What the recovery showed has to stay.
+    Disk.restart(count)
+    _ = open_checked(edit model, memory)
+    if not has_struck { return }
+  }
+
+  panic("the workload never finished")
+}
+
+type Run { workload: Workload, memory: Memory, fault: Fault, is_power_cut_next: Bool }
+type Runs = List<Run> where 2 <= it.size <= 6
+
+// Each run starts on what the last one left, so a fault may also come in the middle of a recovery.
+test "generated transactions survive one fault after another" (runs: Runs) {
+  set_time_limit(120s)
+  new_store(each(all_policies))
+  var model = Model.new()
+  for tag, run in runs {
+    source = script.parse(lines_of(run.workload, tag).join("\n"))
+    most = source.lines.size * if run.fault is :power_cut | :failed_change { 4 } else { 1 }
+    _ = run_into(run.fault, Sim.below(most), edit model, source, run.memory)
+    if run.is_power_cut_next { Disk.restart(Sim.below(1000)) }
+  }
+
+  _ = open_checked(edit model, 1)
 }
