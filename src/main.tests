@@ -1,6 +1,6 @@
 // These tests run the real main on a simulated machine.
 import server/scenarios {
-  CommandResult, check_all_or_nothing, check_concurrent, run_command, write_file,
+  CommandResult, check_all_or_nothing, check_concurrent, read_file_bytes, run_command, write_file,
 }
 
 const five_records = "begin\nput a 1\nput b 2\nput c 3\nput d 4\nput e 5\ncommit\n"
@@ -64,6 +64,24 @@ test "a killed run is traced, and then recovered" with scenarios {
 
       """
     expect run_command("show s") == CommandResult {}
+  })
+}
+
+fn data_file_has(text: Str) -> Bool {
+  (read_file_bytes("s/data") else panic("a store has a data file")).contains(text)
+}
+
+test "the switches decide what a killed run leaves in the data file" with scenarios {
+  policy = each(all_policies)
+  with_store(policy, () => {
+    _ = run_command("run s -", "begin\nput a finished\ncommit\nkill")
+    expect data_file_has("finished") == policy.forces
+    _ = run_command(
+      "run s - --memory 1",
+      five_records.replace("a 1", "a doubtful").replace("commit", "kill"),
+    )
+    expect data_file_has("doubtful") == policy.steals
+    expect run_command("show s") == CommandResult { stdout: "a = finished\n" }
   })
 }
 
