@@ -28,6 +28,20 @@ pub type Drive {
   events: List<Event> = [],
   kill: Kill? = none,
 }
+  // What's counted as being on the disk only grows by a sync of that very file.
+  claim every method except [handle] {
+    every name, handle in old @handles {
+      @handles.get(name) is some(now)
+        and now.file.name == handle.file.name
+        and (((now.has_changes or not handle.has_changes) and now.synced_size <= handle.synced_size)
+          or any io.File.sync(file) returned _ { file.name == handle.file.name })
+    }
+  }
+
+// Whether all that was written to the file is on the disk.
+pub spec fn Drive.is_synced(self, name: StoreFile) -> Bool {
+  not (@handles.get(name) is some(handle) and handle.has_changes)
+}
 
 // A killed run may have left writes that can be read but aren't on the disk yet. This saves them,
 // since recovery must not act on something that a power cut could still take away.
@@ -69,6 +83,13 @@ pub fn Drive.read(self, name: StoreFile, at: Size, size: Size) -> List<u8>? {
 }
 
 pub fn Drive.write(edit self, name: StoreFile, at: Size, bytes: [u8], write: Write) {
+  claim if succeeds { not @is_synced(name) }
+  claim if succeeds {
+    any io.File.write_at(file, position, written) returned _ {
+      file.name == @handles[name].file.name and position == at and written == bytes
+    }
+  }
+
   if @kill is some(kill) and kill.write == 1 and kill.tears {
     half = bytes[..bytes.size / 2]
     @handle(name).write(at, half)
@@ -91,7 +112,9 @@ fn Handle.write(edit self, at: Size, bytes: [u8]) {
 }
 
 pub fn Drive.sync(edit self, name: StoreFile) {
-  claim if succeeds { io.File.sync returned _ }
+  claim if succeeds {
+    any io.File.sync(file) returned _ { file.name == @handles[name].file.name }
+  }
 
   edit handle = @handle(name)
   @flag.resize(1)
@@ -103,10 +126,16 @@ pub fn Drive.sync(edit self, name: StoreFile) {
 
 // Syncs the file, unless it hasn't changed since its last sync.
 pub fn Drive.sync_changes(edit self, name: StoreFile) {
+  claim if succeeds { @is_synced(name) }
+
   if @handle(name).has_changes { @sync(name) }
 }
 
 pub fn Drive.empty(edit self, name: StoreFile) {
+  // The log is what repairs the data file, so it's kept until that is safely on the disk.
+  proved require name is not :log or @is_synced(:data)
+  claim if succeeds { @size(name) == 0 }
+
   edit handle = @handle(name)
   handle.file.resize(0)
   (handle.size, handle.synced_size, handle.has_changes) = (0, 0, true)

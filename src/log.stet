@@ -77,9 +77,14 @@ fn was_synced(drive: Drive, broken_at: Size) -> Bool {
   false
 }
 
-// The caller has to have synced every page that the log describes. The sync here keeps old records
-// from coming back among new ones after a power cut.
+// The sync here keeps old records from coming back among new ones after a power cut.
 pub fn empty(edit drive: Drive) {
+  proved require drive.is_synced(:data)
+  claim if succeeds { drive.size(:log) == 0 }
+  claim if succeeds {
+    after Drive.empty(_, _) returned _ { Drive.sync(_, :log) returned _ }
+  }
+
   drive.empty(:log)
   drive.sync(:log)
 }

@@ -40,6 +40,13 @@ pub type Pager {
   // Shadow pages protect the one policy that needs neither undo nor redo.
   claim (@shadow is not none) == (@policy.forces and not @policy.steals)
 
+// Whether that image has been written over the page in the data file.
+spec fn has_written(number: page.Number, image: page.Image) -> Bool {
+  any Drive.write_page(_, written, place, contents, _) returned _ {
+    written == number and place == number and contents == image
+  }
+}
+
 // Opens the store and recovers it.
 pub fn Pager.open(path: Path, capacity: Capacity) -> Pager {
   var opened = folder.open(path)
@@ -147,6 +154,8 @@ fn Pager.make_room(edit self, wanted: page.Number) {
 }
 
 fn Pager.write_back(edit self, number: page.Number, reason: event.Reason) {
+  claim if succeeds { has_written(number, old @pool.frames[number].image) }
+
   @drive.write_page(number, number, @pool.frames[number].image, reason)
   @pool.set_state(number, :saved)
 }
@@ -242,8 +251,24 @@ pub fn Pager.abort(edit self) {
 pub fn Pager.checkpoint(edit self) {
   require @transaction is none
 
+  // The log is only emptied once each page that the data file lacked has been written to it.
+  claim before log.empty(_) {
+    every number, frame in old @pool.frames {
+      frame.state is not :logged(_) or has_written(number, frame.image)
+    }
+  }
+
+  claim before Drive.write_page(_, _, _, _, _) { log.empty never called }
+
   if @shadow is not none or @drive.size(:log) == 0 { return }
-  for number in @pool.frames.keys().sorted() {
+  numbers = @pool.frames.keys().sorted()
+  for index, number in numbers {
+    invariant every held, frame in old @pool.frames {
+      frame.state is not :logged(_)
+        or has_written(held, frame.image)
+        or (numbers[index..].has(held) and @pool.frames.get(held) == frame)
+    }
+
     if @pool.frames[number].state is :logged(_) { @write_back(number, :checkpoint) }
   }
 

@@ -4,6 +4,7 @@ import ./drive { Drive }
 import ./event { Event, Reason }
 import ./log { Located }
 import ./log_entry { Entry, Kind }
+import ./page
 import ./policy { Policy }
 
 spec fn has_record(entries: [Located], transaction: Int, kind: Kind) -> Bool {
@@ -57,6 +58,16 @@ fn records_to_undo(entries: [Located]) -> List<Located> {
 }
 
 pub fn recover(edit drive: Drive, policy: Policy) {
+  // The log is only emptied once all the pages that the policy needs from it have been put back.
+  claim before log.empty(_) {
+    last log.scan returned contents
+      and (policy.forces or has_restored(records_to_redo(contents.entries), :redo))
+      and (not policy.steals or has_restored(records_to_undo(contents.entries), :undo))
+  }
+
+  claim before restore(_, _, _) { log.empty never called }
+  claim if succeeds { drive.size(:log) == 0 }
+
   if drive.size(:log) == 0 { return }
   contents = log.scan(drive)
   drive.note(:scanned_log(contents.entries.size))
@@ -76,7 +87,27 @@ pub fn recover(edit drive: Drive, policy: Policy) {
   log.empty(edit drive)
 }
 
+spec fn has_restored(records: [Located], reason: Reason) -> Bool {
+  any restore(_, given, why) returned _ { given == records and why == reason }
+}
+
+// Whether the image in the log at that position has been written to that page.
+pub spec fn has_copied(at: Size, number: page.Number) -> Bool {
+  any log.read_image(_, from) returned image {
+    from == at
+      and any Drive.write_page(_, written, place, contents, _) returned _ {
+        written == number and place == number and contents == image
+      }
+  }
+}
+
 fn restore(edit drive: Drive, records: [Located], reason: Reason) {
+  claim if succeeds {
+    every located in records {
+      located.entry.kind is :old_page(number) | :new_page(number) and has_copied(located.at, number)
+    }
+  }
+
   for located in records {
     (:old_page(number) | :new_page(number)) = located.entry.kind else panic("only pages are chosen")
     drive.write_page(number, number, log.read_image(drive, located.at), reason)

@@ -13,6 +13,7 @@ data Table { version: Int, places: Map<page.Number, Size> }
 Table is Bytes { is_saved = true }
 
 pub type Shadow { table: Table, current: StoreFile, spare: StoreFile }
+  claim (@current, @spare) is (:table_a, :table_b) | (:table_b, :table_a)
 
 // What table-a holds in a new store.
 pub fn first_table() -> List<u8> { encode(Table { version: 0, places: Map() }) }
@@ -21,6 +22,8 @@ fn encode(table: Table) -> List<u8> { envelope.wrap(0, bytes.encode(table)) }
 
 // Returns none unless the file has a whole table.
 fn load(drive: Drive, current: StoreFile, spare: StoreFile) -> Shadow? {
+  proved require (current, spare) is (:table_a, :table_b) | (:table_b, :table_a)
+
   contents = try envelope.read(drive, current, 0)
   table = bytes.try_decode<Table>(contents)
     else fail Damaged { problem: "{current.file_name} is corrupt" }
