@@ -28,6 +28,13 @@ pub type Drive {
   events: List<Event> = [],
   kill: Kill? = none,
 }
+  // Only `empty` takes anything away.
+  claim every method except [handle, empty] {
+    every name, handle in old @handles {
+      @handles.get(name) is some(now) and now.size >= handle.size
+    }
+  }
+
   // What's counted as being on the disk only grows by a sync of that very file.
   claim every method except [handle] {
     every name, handle in old @handles {
@@ -37,6 +44,15 @@ pub type Drive {
           or any io.File.sync(file) returned _ { file.name == handle.file.name })
     }
   }
+
+// Whether the byte at that position has been written to the file, and whether it's on the disk.
+pub spec fn Drive.holds(self, name: StoreFile, at: Size) -> Bool {
+  @handles.get(name) is some(handle) and at < handle.size
+}
+
+pub spec fn Drive.holds_durably(self, name: StoreFile, at: Size) -> Bool {
+  @handles.get(name) is some(handle) and at < handle.synced_size
+}
 
 // Whether all that was written to the file is on the disk.
 pub spec fn Drive.is_synced(self, name: StoreFile) -> Bool {
@@ -83,7 +99,7 @@ pub fn Drive.read(self, name: StoreFile, at: Size, size: Size) -> List<u8>? {
 }
 
 pub fn Drive.write(edit self, name: StoreFile, at: Size, bytes: [u8], write: Write) {
-  claim if succeeds { not @is_synced(name) }
+  claim if succeeds { not @is_synced(name) and @size(name) >= at + bytes.size }
   claim if succeeds {
     any io.File.write_at(file, position, written) returned _ {
       file.name == @handles[name].file.name and position == at and written == bytes
@@ -112,6 +128,7 @@ fn Handle.write(edit self, at: Size, bytes: [u8]) {
 }
 
 pub fn Drive.sync(edit self, name: StoreFile) {
+  claim if succeeds { @is_synced(name) and @synced_size(name) == @size(name) }
   claim if succeeds {
     any io.File.sync(file) returned _ { file.name == @handles[name].file.name }
   }
@@ -151,6 +168,13 @@ pub fn Drive.write_page(
   image: page.Image,
   reason: Reason,
 ) {
+  claim if succeeds { not @is_synced(:data) }
+  claim if succeeds {
+    any Drive.write(_, file, at, block, _) returned _ {
+      file is :data and at == place * page.size and block == page.encode(number, image)
+    }
+  }
+
   @write(:data, place * page.size, page.encode(number, image), :page(number, reason))
 }
 

@@ -21,6 +21,7 @@ pub data Located { entry: Entry, at: Size }
 pub fn append(edit drive: Drive, policy: Policy, entry: Entry, image: page.Image = []) -> Size {
   // A policy records only the kinds of information that it needs.
   proved require is_needed(entry.kind, policy)
+  claim if succeeds { result == old drive.size(:log) and drive.holds(:log, result) }
 
   at = drive.size(:log)
   record = Record { entry, image, synced_size: drive.synced_size(:log) }
@@ -30,6 +31,9 @@ pub fn append(edit drive: Drive, policy: Policy, entry: Entry, image: page.Image
 
 // Syncs the log, unless the record at that position is on the disk already.
 pub fn make_durable(edit drive: Drive, at: Size) {
+  proved require drive.holds(:log, at)
+  claim if succeeds { drive.holds_durably(:log, at) }
+
   if at >= drive.synced_size(:log) { drive.sync(:log) }
 }
 

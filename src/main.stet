@@ -4,14 +4,17 @@ import error
 import io
 import system
 import ./comparison
-import ./drive { Damaged, Killed }
+import ./drive { Damaged, Drive, Killed }
 import ./folder { InUse, NotAStore }
-import ./pager { Refused }
+import ./log
+import ./pager { Pager, Refused }
 import ./policy { Policy, all_policies }
 import ./pool { Capacity }
+import ./recovery
 import ./report
 import ./script { Mistake, Script }
 import ./session
+import ./shadow { Shadow }
 import ./store { Store }
 import ./trial
 
@@ -46,6 +49,29 @@ Command is cli.Cli
 Switches is cli.Cli { steal as "--steal", force as "--force" }
 CompareOptions is cli.Cli { memory as "-m --memory PAGES" }
 RunOptions is cli.Cli { memory as "-m --memory PAGES" }
+
+// A store's files change only through its drive, which records each change and is only asked by the
+// functions that keep the order of writes.
+claim never uses files except [
+  files.read,
+  io.with_temp_folder,
+  io.remove_tree,
+  io.lock,
+  folder.create,
+  Drive.open,
+  Drive.write,
+  Drive.sync,
+  Drive.empty,
+]
+
+claim never uses Drive.write except [Drive.write_page, log.append, Shadow.commit]
+
+claim never uses Drive.write_page except [
+  Pager.write_back,
+  Pager.roll_back,
+  recovery.restore,
+  Shadow.commit,
+]
 
 const exit_refused: u8 = 1
 const exit_bad_request: u8 = 2

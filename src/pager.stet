@@ -11,7 +11,7 @@ import ./log_entry { Entry }
 import ./page
 import ./policy { Policy }
 import ./pool { Capacity, Pool }
-import ./recovery
+import ./recovery { has_copied }
 import ./shadow { Shadow }
 
 // There was no room for page `wanted`, since the policy couldn't release any of the pages `held`.
@@ -39,6 +39,31 @@ pub type Pager {
 }
   // Shadow pages protect the one policy that needs neither undo nor redo.
   claim (@shadow is not none) == (@policy.forces and not @policy.steals)
+
+  // Every unfinished page is one that the open transaction changed.
+  claim every number, frame in @pool.frames {
+    frame.state is not :unfinished(_) or (@transaction is some(open) and open.changed.has(number))
+  }
+
+  // With steal, the log has an old page for each page that the open transaction changed.
+  claim if @policy.steals and @transaction is some(open) {
+    every number in open.changed {
+      open.old_pages.get(number) is some(at) and @drive.holds(:log, at)
+    }
+  }
+
+  // A transaction never forgets a page that it changed or stole, or where the old page is.
+  claim every method except [begin] {
+    if old @transaction is some(was) and @transaction is some(now) { now.continues(was) }
+  }
+
+spec fn Transaction.continues(self, was: Transaction) -> Bool {
+  @number == was.number
+    and every number in was.stolen { @stolen.has(number) }
+    and every number in was.changed {
+      @changed.has(number) and @old_pages.get(number) == was.old_pages.get(number)
+    }
+}
 
 // Whether that image has been written over the page in the data file.
 spec fn has_written(number: page.Number, image: page.Image) -> Bool {
@@ -86,6 +111,27 @@ pub fn Pager.read(edit self, number: page.Number) -> page.Image {
 }
 
 pub fn Pager.write(edit self, number: page.Number, take image: page.Image) {
+  claim if succeeds {
+    @pool.is_unfinished(number) and @pool.frames[number].image == old image
+  }
+
+  // With steal, a transaction's first change to a page logs what the page held.
+  claim if succeeds
+      and @policy.steals
+      and old @transaction is some(was)
+      and not was.changed.has(number) {
+    any log.append(_, _, entry, logged) returned at {
+      entry == was.entry(:old_page(number))
+        and @transaction is some(now)
+        and now.old_pages.get(number) == at
+        and if (old @pool).frames.get(number) is some(frame) {
+          logged == frame.image
+        } else {
+          any Pager.read_saved(_, read) returned saved { read == number and logged == saved }
+        }
+    }
+  }
+
   @fetch(number)
   edit transaction = @transaction else panic("a page is only changed in a transaction")
   frame = @pool.frames[number]
@@ -153,32 +199,55 @@ fn Pager.make_room(edit self, wanted: page.Number) {
   }
 }
 
+spec fn Pager.has_safe_old_page(self, number: page.Number) -> Bool {
+  @transaction is some(open)
+    and open.old_pages.get(number) is some(at)
+    and @drive.holds_durably(:log, at)
+}
+
 fn Pager.write_back(edit self, number: page.Number, reason: event.Reason) {
+  // The write-ahead rule: an unfinished page only replaces one whose old image is safe in the log.
+  proved require not @pool.is_unfinished(number) or (@policy.steals and @has_safe_old_page(number))
   claim if succeeds { has_written(number, old @pool.frames[number].image) }
 
   @drive.write_page(number, number, @pool.frames[number].image, reason)
   @pool.set_state(number, :saved)
 }
 
-// Writes an unfinished page over the committed one.
-fn Pager.steal(edit self, number: page.Number) {
-  proved require @policy.steals
+// Writes one of the open transaction's pages over the committed one.
+fn Pager.overwrite(edit self, number: page.Number, reason: event.Reason) {
+  proved require @policy.steals, @transaction is some(open) and open.changed.has(number)
 
-  edit transaction = @transaction else panic("an unfinished page has a transaction")
-  if not @policy.forces {
-    // The commit won't sync the data file, so it will depend on this record.
-    entry = transaction.entry(:new_page(number))
-    _ = log.append(edit @drive, @policy, entry, @pool.frames[number].image)
-  }
-
-  // The write-ahead rule: the old page is on the disk before anything overwrites it.
+  transaction = @transaction else panic("an unfinished page has a transaction")
   log.make_durable(edit @drive, transaction.old_pages[number])
+  @write_back(number, reason)
+}
+
+// Returns the record's position.
+fn Pager.log_new_page(edit self, number: page.Number) -> Size {
+  proved require not @policy.forces
+
+  transaction = @transaction else panic("an unfinished page has a transaction")
+  log.append(edit @drive, @policy, transaction.entry(:new_page(number)), @pool.frames[number].image)
+}
+
+// Lets an unfinished page leave memory.
+fn Pager.steal(edit self, number: page.Number) {
+  proved require @policy.steals, @pool.is_unfinished(number)
+
+  // The commit won't sync the data file, so it will depend on this record.
+  if not @policy.forces { _ = @log_new_page(number) }
+  edit transaction = @transaction else panic("an unfinished page has a transaction")
   transaction.stolen.add(number)
-  @write_back(number, :steal)
+  @overwrite(number, :steal)
 }
 
 // The transaction's pages that have changed since they last left memory.
 fn Pager.unfinished_pages(self, transaction: Transaction) -> List<page.Number> {
+  claim every number: page.Number {
+    result.has(number) == (transaction.changed.has(number) and @pool.is_unfinished(number))
+  }
+
   transaction.changed.keys().sorted().filter(number => {
     @pool.frames.get(number) is some(frame) and frame.state is :unfinished(_)
   })
@@ -195,55 +264,115 @@ pub fn Pager.commit(edit self) {
     after log.append(_, _, _, _) returned _ { Drive.sync(_, :log) returned _ }
   }
 
-  transaction = @transaction.take() else panic("only an open transaction is committed")
-  if transaction.changed.is_empty() { return }
-  numbers = @unfinished_pages(transaction)
-  if edit @shadow is some(pages) {
-    pages.commit(edit @drive, @pool, numbers)
-    for number in numbers { @pool.set_state(number, :saved) }
-    return
-  }
-
-  if @policy.forces {
-    for number in numbers {
-      log.make_durable(edit @drive, transaction.old_pages[number])
-      @write_back(number, :force)
-    }
-
-    @drive.sync(:data)
-  } else {
-    for number in numbers {
-      entry = transaction.entry(:new_page(number))
-      at = log.append(edit @drive, @policy, entry, @pool.frames[number].image)
-      @pool.set_state(number, :logged(at))
+  transaction = @transaction else panic("only an open transaction is committed")
+  if not transaction.changed.is_empty() {
+    numbers = @unfinished_pages(transaction)
+    ending = transaction.entry(:commit)
+    if @shadow is not none {
+      @shadow_pages(numbers)
+    } else {
+      if @policy.forces { @force_pages(numbers) } else { @log_pages(numbers) }
+      _ = log.append(edit @drive, @policy, ending)
+      @drive.sync(:log)
     }
   }
 
-  _ = log.append(edit @drive, @policy, transaction.entry(:commit))
-  @drive.sync(:log)
+  @transaction = none
+}
+
+// The three ways to save a transaction's unfinished pages, which `numbers` lists.
+fn Pager.shadow_pages(edit self, numbers: [page.Number]) {
+  proved require @pool.lists_unfinished(numbers)
+  claim if succeeds { @pool.lists_unfinished([]) }
+
+  edit pages = @shadow else panic("the policy has shadow pages")
+  pages.commit(edit @drive, @pool, numbers)
+  for index, number in numbers {
+    invariant @pool.lists_unfinished(numbers[index..])
+
+    @pool.set_state(number, :saved)
+  }
+}
+
+fn Pager.force_pages(edit self, numbers: [page.Number]) {
+  proved require @policy.steals, @pool.lists_unfinished(numbers)
+  proved require @transaction is some(open) and every number in numbers { open.changed.has(number) }
+  claim if succeeds { @pool.lists_unfinished([]) }
+
+  for index, number in numbers {
+    invariant @pool.lists_unfinished(numbers[index..])
+
+    @overwrite(number, :force)
+  }
+
+  @drive.sync(:data)
+}
+
+fn Pager.log_pages(edit self, numbers: [page.Number]) {
+  proved require not @policy.forces, @pool.lists_unfinished(numbers)
+  claim if succeeds { @pool.lists_unfinished([]) }
+
+  for index, number in numbers {
+    invariant @pool.lists_unfinished(numbers[index..])
+
+    at = @log_new_page(number)
+    @pool.set_state(number, :logged(at))
+  }
 }
 
 pub fn Pager.abort(edit self) {
-  transaction = @transaction.take() else panic("only an open transaction is aborted")
-  for number in transaction.changed {
-    if transaction.stolen.has(number) {
-      @pool.remove(number)
-      old_page = log.read_image(@drive, transaction.old_pages[number])
-      @drive.note(:reloaded(number))
-      @drive.write_page(number, number, old_page, :undo)
-    } else if @pool.frames[number].state is :unfinished(some(at)) {
-      @pool.replace(number, log.read_image(@drive, at), :logged(at))
-      @drive.note(:reloaded(number))
-    } else {
-      @pool.remove(number)
-    }
-  }
-
   // Recovery leaves an aborted transaction alone, so the undoing has to be durable first. The
   // record itself needn't be: without it, recovery just undoes the transaction again.
+  claim before log.append(drive, _, _, _) {
+    old @transaction is some(open)
+      and (open.stolen.is_empty() or drive.is_synced(:data))
+      and every number in open.changed {
+        not open.stolen.has(number) or has_copied(open.old_pages[number], number)
+      }
+  }
+
+  claim before Drive.write_page(_, _, _, _, _) { log.append never called }
+
+  transaction = @transaction else panic("only an open transaction is aborted")
+  numbers = transaction.changed.keys()
+  for index, number in numbers {
+    invariant @pool.lists_unfinished(numbers[index..])
+    invariant every done in numbers[..index] {
+      not transaction.stolen.has(done) or has_copied(transaction.old_pages[done], done)
+    }
+
+    @roll_back(transaction, number)
+  }
+
   if not transaction.stolen.is_empty() { @drive.sync(:data) }
   if @policy.steals and not transaction.changed.is_empty() {
     _ = log.append(edit @drive, @policy, transaction.entry(:abort))
+  }
+
+  @transaction = none
+}
+
+fn Pager.roll_back(edit self, transaction: Transaction, number: page.Number) {
+  claim identical(@transaction, old @transaction), @policy == old @policy
+  claim if succeeds { not @pool.is_unfinished(number) }
+  claim every other: page.Number {
+    not @pool.is_unfinished(other) or (old @pool).is_unfinished(other)
+  }
+
+  claim if succeeds and transaction.stolen.has(number) {
+    has_copied(transaction.old_pages[number], number)
+  }
+
+  if transaction.stolen.has(number) {
+    @pool.remove(number)
+    old_page = log.read_image(@drive, transaction.old_pages[number])
+    @drive.note(:reloaded(number))
+    @drive.write_page(number, number, old_page, :undo)
+  } else if @pool.frames[number].state is :unfinished(some(at)) {
+    @pool.replace(number, log.read_image(@drive, at), :logged(at))
+    @drive.note(:reloaded(number))
+  } else {
+    @pool.remove(number)
   }
 }
 

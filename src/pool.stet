@@ -30,6 +30,15 @@ pub fn Pool.new(capacity: Capacity) -> Pool { Pool { capacity } }
 
 pub fn Pool.is_full(self) -> Bool { @frames.size == @capacity }
 
+pub spec fn Pool.is_unfinished(self, number: page.Number) -> Bool {
+  @frames.get(number) is some(frame) and frame.state is :unfinished(_)
+}
+
+// Whether every unfinished page is among those.
+pub spec fn Pool.lists_unfinished(self, numbers: [page.Number]) -> Bool {
+  every number, frame in @frames { frame.state is not :unfinished(_) or numbers.has(number) }
+}
+
 // Chooses the least recently used page that the policy lets go.
 pub fn Pool.find_room(self, policy: Policy) -> Room {
   claim (result is :free) == (@frames.size < @capacity)
