@@ -150,6 +150,7 @@ pub fn Drive.sync_changes(edit self, name: StoreFile) {
 
 pub fn Drive.empty(edit self, name: StoreFile) {
   // The log is what repairs the data file, so it's kept until that is safely on the disk.
+  proved require name is not :data
   proved require name is not :log or @is_synced(:data)
   claim if succeeds { @size(name) == 0 }
 

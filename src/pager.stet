@@ -72,6 +72,13 @@ spec fn has_written(number: page.Number, image: page.Image) -> Bool {
   }
 }
 
+// Whether that image has been logged as the transaction's new version of the page.
+spec fn has_logged(transaction: Int, number: page.Number, image: page.Image) -> Bool {
+  any log.append(_, _, entry, contents) returned _ {
+    entry == Entry { transaction, kind: :new_page(number) } and contents == image
+  }
+}
+
 // Opens the store and recovers it.
 pub fn Pager.open(path: Path, capacity: Capacity) -> Pager {
   var opened = folder.open(path)
@@ -106,6 +113,10 @@ pub fn Pager.begin(edit self) -> Int {
 }
 
 pub fn Pager.read(edit self, number: page.Number) -> page.Image {
+  claim if succeeds {
+    every held: page.Number { @has_kept(held, old @pool) }
+  }
+
   @fetch(number)
   @pool.frames[number].image
 }
@@ -115,6 +126,24 @@ pub fn Pager.write(edit self, number: page.Number, take image: page.Image) {
     @pool.is_unfinished(number) and @pool.frames[number].image == old image
   }
 
+  claim if succeeds {
+    every held: page.Number { held == number or @has_kept(held, old @pool) }
+  }
+
+  @fetch(number)
+  @change_frame(number, image)
+}
+
+// Changes a page that's in memory.
+fn Pager.change_frame(edit self, number: page.Number, take image: page.Image) {
+  claim if succeeds {
+    @pool.is_unfinished(number) and @pool.frames[number].image == old image
+  }
+
+  claim every other: page.Number {
+    other == number or @pool.frames.get(other) == (old @pool).frames.get(other)
+  }
+
   // With steal, a transaction's first change to a page logs what the page held.
   claim if succeeds
       and @policy.steals
@@ -122,17 +151,12 @@ pub fn Pager.write(edit self, number: page.Number, take image: page.Image) {
       and not was.changed.has(number) {
     any log.append(_, _, entry, logged) returned at {
       entry == was.entry(:old_page(number))
+        and logged == old @pool.frames[number].image
         and @transaction is some(now)
         and now.old_pages.get(number) == at
-        and if (old @pool).frames.get(number) is some(frame) {
-          logged == frame.image
-        } else {
-          any Pager.read_saved(_, read) returned saved { read == number and logged == saved }
-        }
     }
   }
 
-  @fetch(number)
   edit transaction = @transaction else panic("a page is only changed in a transaction")
   frame = @pool.frames[number]
   if @policy.steals and not transaction.changed.has(number) {
@@ -150,8 +174,50 @@ pub fn Pager.write(edit self, number: page.Number, take image: page.Image) {
   @pool.replace(number, image, state)
 }
 
+// Whether a page that was in memory is still there, or was saved as it left. An unfinished one is
+// then marked as stolen, for an abort, and without force it's logged, since a commit passes it by.
+spec fn Pager.has_kept(self, number: page.Number, before: Pool) -> Bool {
+  before.frames.get(number) is not some(was)
+    or if @pool.frames.get(number) is some(now) {
+      now.image == was.image and now.state == was.state
+    } else {
+      match was.state {
+        :saved => true
+        :logged(_) => has_written(number, was.image)
+        :unfinished(_) => @policy.steals
+          and has_written(number, was.image)
+          and @transaction is some(open)
+          and open.stolen.has(number)
+          and (@policy.forces or has_logged(open.number, number, was.image))
+      }
+    }
+}
+
 // Brings the page into memory.
 fn Pager.fetch(edit self, number: page.Number) {
+  claim if succeeds {
+    @pool.frames.has(number) and (@transaction is none) == (old @transaction is none)
+  }
+
+  claim if succeeds {
+    every held: page.Number { @has_kept(held, old @pool) }
+  }
+
+  // A page that wasn't in memory comes from the data file.
+  claim if succeeds and not (old @pool).frames.has(number) {
+    any Pager.read_saved(_, read) returned saved {
+      read == number and @pool.frames.get(number)?.image == saved
+    }
+  }
+
+  // It's refused only if memory is full of pages that can't be released, and it names just those.
+  claim if fails Refused(refused) {
+    not @policy.steals and old @pool.frames.size == @pool.capacity and every held: page.Number {
+      refused.held.has(held) == (old @pool).frames.has(held)
+        and refused.held.has(held) == (old @pool).is_unfinished(held)
+    }
+  }
+
   @pages_needed = max(@pages_needed, @pinned_besides(number) + 1)
   if not @pool.frames.has(number) {
     @make_room(number)
@@ -181,6 +247,14 @@ pub fn Pager.read_saved(edit self, number: page.Number) -> page.Image {
 }
 
 fn Pager.make_room(edit self, wanted: page.Number) {
+  claim if succeeds {
+    every held: page.Number { @has_kept(held, old @pool) }
+  }
+
+  claim if succeeds {
+    every held, _ in @pool.frames { (old @pool).frames.has(held) }
+  }
+
   match @pool.find_room(@policy) {
     :free => {}
     :stuck(held) => {
@@ -234,6 +308,16 @@ fn Pager.log_new_page(edit self, number: page.Number) -> Size {
 // Lets an unfinished page leave memory.
 fn Pager.steal(edit self, number: page.Number) {
   proved require @policy.steals, @pool.is_unfinished(number)
+  claim every other: page.Number {
+    other == number or @pool.frames.get(other) == (old @pool).frames.get(other)
+  }
+
+  claim if succeeds {
+    has_written(number, old @pool.frames[number].image)
+      and @transaction is some(open)
+      and open.stolen.has(number)
+      and (@policy.forces or has_logged(open.number, number, old @pool.frames[number].image))
+  }
 
   // The commit won't sync the data file, so it will depend on this record.
   if not @policy.forces { _ = @log_new_page(number) }
@@ -255,6 +339,29 @@ fn Pager.unfinished_pages(self, transaction: Transaction) -> List<page.Number> {
 
 // When this returns, the transaction will survive any crash.
 pub fn Pager.commit(edit self) {
+  // No unfinished page is left out, and each is saved before the record that commits it.
+  claim before log.append(_, _, entry, _) {
+    entry.kind is not :commit or every number, frame in old @pool.frames {
+      frame.state is not :unfinished(_)
+        or if old @policy.forces {
+          has_written(number, frame.image)
+        } else {
+          has_logged(entry.transaction, number, frame.image)
+        }
+    }
+  }
+
+  // A transaction that changed anything gets its commit record, or its pages get their table.
+  claim if succeeds and old @transaction is some(open) and not open.changed.is_empty() {
+    if @policy.forces and not @policy.steals {
+      any Shadow.commit(_, _, pool, numbers) returned _ {
+        identical(pool, old @pool) and pool.lists_unfinished(numbers)
+      }
+    } else {
+      any log.append(_, _, entry, _) returned _ { entry == open.entry(:commit) }
+    }
+  }
+
   // With force, the data file is synced after the last page, and before the commit is logged.
   claim before log.append(_, policy, _, _) { not policy.forces or Drive.sync(_, :data) returned _ }
   claim before Drive.write_page(_, _, _, _, _) { Drive.sync(_, :data) never called }
@@ -284,6 +391,11 @@ pub fn Pager.commit(edit self) {
 fn Pager.shadow_pages(edit self, numbers: [page.Number]) {
   proved require @pool.lists_unfinished(numbers)
   claim if succeeds { @pool.lists_unfinished([]) }
+  claim if succeeds {
+    any Shadow.commit(_, _, pool, given) returned _ {
+      identical(pool, old @pool) and given == numbers
+    }
+  }
 
   edit pages = @shadow else panic("the policy has shadow pages")
   pages.commit(edit @drive, @pool, numbers)
@@ -298,9 +410,18 @@ fn Pager.force_pages(edit self, numbers: [page.Number]) {
   proved require @policy.steals, @pool.lists_unfinished(numbers)
   proved require @transaction is some(open) and every number in numbers { open.changed.has(number) }
   claim if succeeds { @pool.lists_unfinished([]) }
+  claim if succeeds {
+    every number in numbers {
+      (old @pool).frames.get(number) is some(frame) and has_written(number, frame.image)
+    }
+  }
 
   for index, number in numbers {
     invariant @pool.lists_unfinished(numbers[index..])
+    invariant @pool.has_images_of(old @pool)
+    invariant every done in numbers[..index] {
+      (old @pool).frames.get(done) is some(frame) and has_written(done, frame.image)
+    }
 
     @overwrite(number, :force)
   }
@@ -310,10 +431,25 @@ fn Pager.force_pages(edit self, numbers: [page.Number]) {
 
 fn Pager.log_pages(edit self, numbers: [page.Number]) {
   proved require not @policy.forces, @pool.lists_unfinished(numbers)
+  proved require @transaction is not none
   claim if succeeds { @pool.lists_unfinished([]) }
+  claim if succeeds {
+    every number in numbers { @pool.frames.get(number)?.state is some(:logged(_)) }
+  }
+
+  claim if succeeds and old @transaction is some(open) {
+    every number in numbers {
+      (old @pool).frames.get(number) is some(frame) and has_logged(open.number, number, frame.image)
+    }
+  }
 
   for index, number in numbers {
     invariant @pool.lists_unfinished(numbers[index..])
+    invariant @pool.has_images_of(old @pool)
+    invariant identical(@transaction, old @transaction)
+    invariant old @transaction is some(open) and every done in numbers[..index] {
+      (old @pool).frames.get(done) is some(frame) and has_logged(open.number, done, frame.image)
+    }
 
     at = @log_new_page(number)
     @pool.set_state(number, :logged(at))

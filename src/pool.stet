@@ -39,6 +39,13 @@ pub spec fn Pool.lists_unfinished(self, numbers: [page.Number]) -> Bool {
   every number, frame in @frames { frame.state is not :unfinished(_) or numbers.has(number) }
 }
 
+// Whether the two hold the same pages, whatever their states.
+pub spec fn Pool.has_images_of(self, other: Pool) -> Bool {
+  every number: page.Number {
+    @frames.get(number)?.image == other.frames.get(number)?.image
+  }
+}
+
 // Chooses the least recently used page that the policy lets go.
 pub fn Pool.find_room(self, policy: Policy) -> Room {
   claim (result is :free) == (@frames.size < @capacity)
@@ -91,6 +98,11 @@ pub fn Pool.set_state(edit self, number: page.Number, state: State) {
 }
 
 pub fn Pool.replace(edit self, number: page.Number, take image: page.Image, state: State) {
+  claim @frames.get(number) is some(now) and now.image == old image and now.state == state
+  claim every other: page.Number {
+    other == number or @frames.get(other) == (old @frames).get(other)
+  }
+
   edit frame = @frames.get(number) else panic("the page is in memory")
   frame.image = image
   frame.state = state

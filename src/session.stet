@@ -56,6 +56,9 @@ fn Session.step(edit self, line: Line?, outcome: Outcome) -> Step {
 }
 
 fn Session.run_line(edit self, line: Line) -> Outcome {
+  // A transaction is only acknowledged once its commit has returned.
+  claim if succeeds and result is :committed(_) { Store.commit returned _ }
+
   if @phase is :skipping and line.statement is not (:kill | :kill_later(_)) {
     if line.statement is :commit | :abort { @phase = :idle }
     return :skipped

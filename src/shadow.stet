@@ -68,6 +68,15 @@ fn unused_places(table: Table, count: Size) -> List<Size> {
   unused
 }
 
+// Whether the pool's image of the page has been written at the place that the table gives for it.
+spec fn is_placed(table: Table, number: page.Number, pool: Pool) -> Bool {
+  any Drive.write_page(_, written, place, image, _) returned _ {
+    written == number
+      and table.places.get(number) == place
+      and pool.frames.get(number)?.image == image
+  }
+}
+
 // Commits those pages of the pool.
 pub fn Shadow.commit(edit self, edit drive: Drive, pool: Pool, numbers: [page.Number]) {
   // The pages are synced before the table that names them is written, and then that is synced.
@@ -80,7 +89,30 @@ pub fn Shadow.commit(edit self, edit drive: Drive, pool: Pool, numbers: [page.Nu
     after Drive.write(_, file, _, _, _) returned _ { Drive.sync(_, file) returned _ }
   }
 
+  // No committed page is overwritten.
+  claim before Drive.write_page(_, _, place, _, _) { not (old @table).places.values().has(place) }
+
+  // The table that's written names each of the pages where it was put, and moves no other.
+  claim if succeeds {
+    any Drive.write(_, file, at, contents, _) returned _ {
+      file == old @spare and file == @current and at == 0 and contents == encode(@table)
+    }
+  }
+
+  claim if succeeds {
+    @table.version > old @table.version
+      and every number in numbers { is_placed(@table, number, pool) }
+      and every number: page.Number {
+        numbers.has(number) or @table.places.get(number) == (old @table).places.get(number)
+      }
+  }
+
   for index, place in unused_places(@table, numbers.size) {
+    invariant every done in numbers[..index] { is_placed(@table, done, pool) }
+    invariant every other: page.Number {
+      numbers.has(other) or @table.places.get(other) == (old @table).places.get(other)
+    }
+
     number = numbers[index]
     drive.write_page(number, place, pool.frames[number].image, :shadow)
     @table.places[number] = place

@@ -79,6 +79,8 @@ pub fn Store.begin(edit self) -> Int { @pager.begin() }
 
 // When this returns, the transaction will survive any crash.
 pub fn Store.commit(edit self) {
+  claim if succeeds { Pager.commit returned _ }
+
   @pager.commit()
   @index.commit()
 }
