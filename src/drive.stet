@@ -170,6 +170,7 @@ pub fn Drive.write_page(
   reason: Reason,
 ) {
   claim if succeeds { not @is_synced(:data) }
+  claim every Drive.write(_, file, _, _, _) returned _ { file is :data }
   claim if succeeds {
     any Drive.write(_, file, at, block, _) returned _ {
       file is :data and at == place * page.size and block == page.encode(number, image)

@@ -291,6 +291,15 @@ fn Pager.write_back(edit self, number: page.Number, reason: event.Reason) {
 // Writes one of the open transaction's pages over the committed one.
 fn Pager.overwrite(edit self, number: page.Number, reason: event.Reason) {
   proved require @policy.steals, @transaction is some(open) and open.changed.has(number)
+  claim @pool.has_images_of(old @pool), identical(@transaction, old @transaction)
+  claim every other: page.Number {
+    other == number or @pool.frames.get(other) == (old @pool).frames.get(other)
+  }
+
+  claim if succeeds { not @pool.is_unfinished(number) }
+  claim if succeeds {
+    (old @pool).frames.get(number) is some(frame) and has_written(number, frame.image)
+  }
 
   transaction = @transaction else panic("an unfinished page has a transaction")
   log.make_durable(edit @drive, transaction.old_pages[number])
@@ -409,6 +418,7 @@ fn Pager.shadow_pages(edit self, numbers: [page.Number]) {
 fn Pager.force_pages(edit self, numbers: [page.Number]) {
   proved require @policy.steals, @pool.lists_unfinished(numbers)
   proved require @transaction is some(open) and every number in numbers { open.changed.has(number) }
+  claim identical(@transaction, old @transaction)
   claim if succeeds { @pool.lists_unfinished([]) }
   claim if succeeds {
     every number in numbers {
@@ -432,6 +442,7 @@ fn Pager.force_pages(edit self, numbers: [page.Number]) {
 fn Pager.log_pages(edit self, numbers: [page.Number]) {
   proved require not @policy.forces, @pool.lists_unfinished(numbers)
   proved require @transaction is not none
+  claim identical(@transaction, old @transaction)
   claim if succeeds { @pool.lists_unfinished([]) }
   claim if succeeds {
     every number in numbers { @pool.frames.get(number)?.state is some(:logged(_)) }
@@ -468,6 +479,14 @@ pub fn Pager.abort(edit self) {
   }
 
   claim before Drive.write_page(_, _, _, _, _) { log.append never called }
+
+  // With no abort record, a recovery would put these old pages back over a later commit's.
+  claim if succeeds
+      and @policy.steals
+      and old @transaction is some(open)
+      and not open.changed.is_empty() {
+    any log.append(_, _, entry, _) returned _ { entry == open.entry(:abort) }
+  }
 
   transaction = @transaction else panic("only an open transaction is aborted")
   numbers = transaction.changed.keys()

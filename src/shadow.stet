@@ -89,13 +89,14 @@ pub fn Shadow.commit(edit self, edit drive: Drive, pool: Pool, numbers: [page.Nu
     after Drive.write(_, file, _, _, _) returned _ { Drive.sync(_, file) returned _ }
   }
 
-  // No committed page is overwritten.
+  // No committed page is overwritten, and the old table goes only once the new one is saved.
+  claim before Drive.empty(_, file) { file == old @current and save_table returned _ }
   claim before Drive.write_page(_, _, place, _, _) { not (old @table).places.values().has(place) }
 
   // The table that's written names each of the pages where it was put, and moves no other.
   claim if succeeds {
-    any Drive.write(_, file, at, contents, _) returned _ {
-      file == old @spare and file == @current and at == 0 and contents == encode(@table)
+    any save_table(_, file, table) returned _ {
+      file == old @spare and file == @current and identical(table, @table)
     }
   }
 
@@ -108,6 +109,7 @@ pub fn Shadow.commit(edit self, edit drive: Drive, pool: Pool, numbers: [page.Nu
   }
 
   for index, place in unused_places(@table, numbers.size) {
+    invariant every Drive.write(_, file, _, _, _) returned _ { file is :data }
     invariant every done in numbers[..index] { is_placed(@table, done, pool) }
     invariant every other: page.Number {
       numbers.has(other) or @table.places.get(other) == (old @table).places.get(other)
@@ -120,10 +122,20 @@ pub fn Shadow.commit(edit self, edit drive: Drive, pool: Pool, numbers: [page.Nu
 
   drive.sync(:data)
   @table.version += 1
-  drive.write(@spare, 0, encode(@table), :page_table)
-  drive.sync(@spare)
+  save_table(edit drive, @spare, @table)
   (@current, @spare) = (@spare, @current)
 
   // If the old table stayed, later damage to the new one would quietly take this commit back.
   drive.empty(@spare)
+}
+
+fn save_table(edit drive: Drive, file: StoreFile, table: Table) {
+  claim if succeeds {
+    any Drive.write(_, written, at, contents, _) returned _ {
+      written == file and at == 0 and contents == encode(table)
+    }
+  }
+
+  drive.write(file, 0, encode(table), :page_table)
+  drive.sync(file)
 }
