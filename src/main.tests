@@ -109,6 +109,18 @@ test "each kind of failure has its message and exit code" with scenarios {
   })
 }
 
+test "a record that has lost a page is reported, and never shown in part" with scenarios {
+  with_store(Policy { steals: true, forces: true }, () => {
+    expect run_command("run s -", "begin\nput a {"x".repeat(6000)}\ncommit").exit_code == 0
+    whole = read_file_bytes("s/data") else panic("a store has a data file")
+    write_file("s/data", whole[..4096])
+    expect run_command("show s")
+      == complaint(3, "the store is damaged: a record in page 0 is broken")
+    write_file("s/policy", "")
+    expect run_command("show s") == complaint(3, "the store is damaged: its policy is corrupt")
+  })
+}
+
 test "two runs at once act as if one ran after the other" with scenarios {
   with_store(each(all_policies), () => {
     write_file("first", "begin\nput a 1\nput b 1\ncommit")
