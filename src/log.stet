@@ -22,6 +22,7 @@ pub fn append(edit drive: Drive, policy: Policy, entry: Entry, image: page.Image
   // A policy records only the kinds of information that it needs.
   proved require is_needed(entry.kind, policy)
   claim if succeeds { result == old drive.size(:log) and drive.holds(:log, result) }
+  claim before Drive.write(_, file, at, _, _) { file is :log and at == old drive.size(:log) }
   claim every at: Size { drive.holds(:log, at) or not (old drive).holds(:log, at) }
 
   at = drive.size(:log)
