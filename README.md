@@ -59,33 +59,57 @@ The exit code is 1 if `run` refused a transaction, 2 for a mistake in the comman
 if the store is damaged or in use, or a file can't be written.
 
 ## How far to trust it
+The proofs are about which writes and syncs are made, and in what order. None of them is about a
+crash itself, or about the bytes that stand for a page or a log record.
+
 **Proved**
-- Only a policy that steals logs old pages, only one that doesn't force logs new pages, and shadow
-  paging logs nothing.
-- Without steal, the page that's chosen to leave memory is never one that's marked unfinished. None
-  is chosen only if memory is full of such pages, and then exactly those are named. Marking them is
-  only tested.
-- Of the records that it read, recovery picks for redo exactly the new pages of committed
-  transactions, in order, and for undo exactly the old pages of unfinished ones. Reading the log and
-  writing those pages are only tested.
-- The places that are picked for shadow pages are distinct, and aren't in the current page table.
-- A commit syncs the log or the page table after writing to it, before it returns. With force, it
-  syncs the data file after its last page, and before it writes either.
+- **What's logged.** Only a policy that steals logs old pages, only one that doesn't force logs new
+  pages, and shadow paging logs nothing.
+- **Memory.** The pool never holds more pages than it's allowed. A page that's changed is marked
+  unfinished, and without steal it doesn't leave memory to make room. A page is refused room only if
+  memory is full of such pages, and then exactly those are named.
+- **Making room.** A page that's marked as unfinished, or as being only in the log, is written to
+  the data file before it leaves memory to make room. Without force, an unfinished one is logged too.
+- **The log comes first.** With steal, a transaction's first change to a page logs what that held.
+  The log is synced past that record before a page that's marked unfinished replaces it.
+- **A commit** of any change under a log writes its commit record. Before that, every unfinished page
+  in memory is written (force) or logged (no-force), and with force, the data file is then synced.
+  The log is synced after the record, and only then does the script's line count as committed.
+- **A shadow commit** writes every unfinished page to a place that the current table doesn't name,
+  and syncs them. Then it writes and syncs a table that names those places and moves no other page.
+  That recovery takes the newest whole table is only tested.
+- **An abort** of any change under steal logs its abort record. Before that, each stolen page's old
+  version is copied back from the log, and synced. Restoring the pages in memory is only tested.
+- **Recovery** picks, of the records that it read, exactly the new pages of committed transactions
+  for redo, in order, and exactly the old pages of unfinished ones for undo. It copies each of those
+  that its policy needs to the data file before it empties the log. Reading the log, and the order of
+  the copying, are only tested.
+- **The log is only emptied** when all that was written to the data file has been synced. A checkpoint
+  first writes each page that's marked as being only in the log. That a page keeps this mark through
+  an abort is only tested, as is the syncing of what an earlier run left in the files.
+
+**Checked by the compiler:** once a store has been created, its files are only written through
+drive.stet, and its pages only by the four functions that src/main.stet lists.
 
 **Checked at run time:** the pool has room each time that a page is added, and each page, log record
 and page table has the right checksum.
 
 **Only tested**
-- That acknowledged transactions survive and partial ones never show. Under each policy, a workload
-  is killed at every write, whole and torn, has its power cut at every change to a simulated disk,
-  has each write and sync fail, and has its power cut throughout recovery. Generated transactions are
+- That acknowledged transactions survive and partial ones never show. Under each policy, a fixed
+  workload and generated ones are killed at every write, whole and torn, have their power cut at
+  every change to a simulated disk, and have each write and sync fail. The fixed one has its power cut
+  throughout recovery, and generated ones meet one fault after another. Generated transactions are
   compared with a plain map, and the built program is killed with SIGKILL.
-- That an old page is synced to the log before it's overwritten.
-- That the writes and syncs shown are the calls that the disk got, and that the memory needed is the
-  least with which nothing is refused.
+- That the data file itself bears out the switches, before any recovery: without steal after every
+  write, and with force after every commit and a power cut.
+- That the writes and syncs shown for a run and for its recovery are the calls that the disk got, in
+  order, and that recovery's verdicts agree with what was logged. A run's reads, and the reasons
+  that it gives for its writes, are only checked in examples.
+- That the memory needed is the least with which nothing is refused, even with a kill at a write.
 
 ## The code
 Start at src/pager.stet, where the two switches take effect. Below it are pool.stet (memory),
 log.stet and recovery.stet, shadow.stet, and drive.stet (the files and the kill point). Above it,
-store.stet keeps records in pages, session.stet runs a script, and trial.stet and comparison.stet
-make the comparison. NOTES.md has the finer rules.
+store.stet keeps records in pages, session.stet runs a script, and trial.stet, sizing.stet and
+comparison.stet make the comparison. To read a file without its proofs, run
+`stet doc src/pager.stet --code`. NOTES.md has the finer rules.
