@@ -121,6 +121,16 @@ test "a record that has lost a page is reported, and never shown in part" with s
   })
 }
 
+test "a torn record is ignored, even if its value holds an envelope" with scenarios {
+  // These are the size and the checksum of an empty envelope at byte 190, which is where they land.
+  value = ("x".repeat(24) + "\u{0}".repeat(8) + "\u{12}H>g").pad_end(600, 'x')
+  with_store(Policy { steals: false, forces: false }, () => {
+    source = "begin\nput ann 1\ncommit\nbegin\nput bob {value}\nkill during write 1\ncommit"
+    expect run_command("run s -", source).stdout == "T1 committed\nkilled at line 7\n"
+    expect run_command("show s") == CommandResult { stdout: "ann = 1\n" }
+  })
+}
+
 test "two runs at once act as if one ran after the other" with scenarios {
   with_store(each(all_policies), () => {
     write_file("first", "begin\nput a 1\nput b 1\ncommit")
