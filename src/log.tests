@@ -62,3 +62,27 @@ test "a bad record in the middle is torn if it was never synced, and otherwise i
     expect scan(broken) == Contents { entries: [], torn_bytes: contents.size }
   }
 }
+
+// A student can write any text, and can work out the checksum for the place where it will land.
+test "whatever text a torn record holds, the log just ends before it" (padding: u8, text: Text) {
+  var drive = open_log([])
+  _ = append(edit drive, full, commit)
+  drive.sync(:log)
+  torn_at = drive.size(:log)
+  blank = List.filled(envelope.header_size + text.size, u8(0xff))
+  filler = "x".repeat(Int(padding))
+  image = page.Image.of(concat([filler, blank])) else return
+  _ = append(edit drive, full, change, image)
+  at = Fs.files["store/log"].find_bytes(blank) else panic("the image is logged as it is")
+
+  var forging = open_log(copy Fs.files["store/log"][..torn_at])
+  _ = append(edit forging, full, change, concat([filler, envelope.wrap(at, text)]))
+  var contents = copy Fs.files["store/log"]
+
+  // A kill loses the record's end, and a power cut may lose its start.
+  if each(false, true) { _ = contents.pop() } else { contents[each(torn_at, at - 1)] ^= 1 }
+  expect scan(open_log(contents))
+    == Contents { entries: [Located { entry: commit, at: 0 }], torn_bytes: contents.size - torn_at }
+}
+
+test "no text is a record" (record: Record) { expect bytes.encode(record).utf8() is none }
