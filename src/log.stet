@@ -69,12 +69,16 @@ pub fn scan(drive: Drive) -> Contents {
 
 // Whether a later record shows that the log was once whole at that position. If so, no crash tore
 // it, and to end the log there would quietly drop commits.
+//
+// This also looks inside broken records, where a student's text may pass for an envelope. It can't
+// pass for a record, since a record's bytes are never UTF-8.
 fn was_synced(drive: Drive, broken_at: Size) -> Bool {
   var at = broken_at
   while at < drive.size(:log) {
-    if read(drive, at) is some((record, next)) {
+    if envelope.read(drive, :log, at) is some(contents)
+        and bytes.try_decode<Record>(contents) is some(record) {
       if record.synced_size > broken_at { return true }
-      at = next
+      at += envelope.header_size + contents.size
     } else {
       at += 1
     }
