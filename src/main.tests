@@ -131,6 +131,22 @@ test "a torn record is ignored, even if its value holds an envelope" with scenar
   })
 }
 
+test "a flipped bit in the policy never costs a commit, or shows part of another" with scenarios {
+  policy = each(all_policies[1..])
+  with_store(policy, () => {
+    ending = each("kill", "checkpoint\nbegin\nput a 0\nput e 0\nkill")
+    _ = run_command("run s - --memory {if policy.steals { 1 } else { 2 }}", five_records + ending)
+    whole = read_file_bytes("s/policy") else panic("a store has a policy")
+    var flipped = copy whole
+    flipped[each(0..whole.size)] ^= 1
+    write_file("s/policy", flipped)
+
+    // If the damage is reported, then mending it has to bring the records back.
+    if run_command("recover s").exit_code == 3 { write_file("s/policy", whole) }
+    expect run_command("show s") == CommandResult { stdout: "a = 1\nb = 2\nc = 3\nd = 4\ne = 5\n" }
+  })
+}
+
 test "two runs at once act as if one ran after the other" with scenarios {
   with_store(each(all_policies), () => {
     write_file("first", "begin\nput a 1\nput b 1\ncommit")
