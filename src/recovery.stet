@@ -58,11 +58,11 @@ fn records_to_undo(entries: [Located]) -> List<Located> {
 }
 
 pub fn recover(edit drive: Drive, policy: Policy) {
-  // The log is only emptied once all the pages that the policy needs from it have been put back.
+  // The log is only emptied once all the pages that it calls for have been put back.
   claim before log.empty(_) {
     last log.scan returned contents
-      and (policy.forces or has_restored(records_to_redo(contents.entries), :redo))
-      and (not policy.steals or has_restored(records_to_undo(contents.entries), :undo))
+      and has_restored(records_to_redo(contents.entries), :redo)
+      and has_restored(records_to_undo(contents.entries), :undo)
   }
 
   claim before restore(_, _, _) { log.empty never called }
@@ -88,7 +88,7 @@ pub fn recover(edit drive: Drive, policy: Policy) {
 }
 
 spec fn has_restored(records: [Located], reason: Reason) -> Bool {
-  any restore(_, given, why) returned _ { given == records and why == reason }
+  records.is_empty() or any restore(_, given, why) returned _ { given == records and why == reason }
 }
 
 // Whether the image in the log at that position has been written to that page.
