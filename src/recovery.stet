@@ -1,6 +1,6 @@
 // Recovery from a log. It only copies whole pages from the log to the data file, and empties the
 // log last, so if it's interrupted it can simply start again.
-import ./drive { Drive }
+import ./drive { Damaged, Drive }
 import ./event { Event, Reason }
 import ./log { Located }
 import ./log_entry { Entry, Kind }
@@ -74,15 +74,18 @@ pub fn recover(edit drive: Drive, policy: Policy) {
   if contents.torn_bytes > 0 { drive.note(:ignored_torn_record) }
   note_verdicts(edit drive, contents.entries, policy)
 
+  to_redo = records_to_redo(contents.entries)
+  to_undo = records_to_undo(contents.entries)
+
+  // The policy's file has no checksum, and the log is the only other sign of what it should say.
   protection = policy.protection()
-  if protection.has_redo {
-    restore(edit drive, records_to_redo(contents.entries), :redo)
+  fits = (protection.has_redo or to_redo.is_empty()) and (protection.has_undo or to_undo.is_empty())
+  if not fits {
+    fail Damaged { problem: "its log was written under another policy" }
   }
 
-  if protection.has_undo {
-    restore(edit drive, records_to_undo(contents.entries), :undo)
-  }
-
+  restore(edit drive, to_redo, :redo)
+  restore(edit drive, to_undo, :undo)
   drive.sync_changes(:data)
   log.empty(edit drive)
 }

@@ -67,3 +67,21 @@ test "an empty log needs no steps" {
   var drive = recovered(Policy { steals: true, forces: false }, [])
   expect steps(edit drive).is_empty()
 }
+
+test "a log that calls for what the policy never does is reported, and kept" {
+  Fs.files["store/data"] = []
+  Fs.files["store/log"] = []
+  var drive = Drive.open("store", [:data, :log])
+  records: List<(Int, Kind)> = [(1, :new_page(0)), (1, :commit), (2, :old_page(1))]
+  for (transaction, kind) in records {
+    _ = log.append(edit drive, Policy { steals: true, forces: false }, Entry { transaction, kind })
+  }
+
+  before = copy Fs.files
+  switch = each(false, true)
+  expect recover(edit drive, Policy { steals: switch, forces: switch }) fails Damaged {
+    problem: "its log was written under another policy",
+  }
+
+  expect Fs.files == before
+}
