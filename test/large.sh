@@ -35,3 +35,12 @@ for case in '200 200' '300 5,000'; do
   timeout 60 "$PROGRAM" compare doomed --summary > out
   expect_row 'memory needed (pages)' "5,000 1 $2 1"
 done
+
+# Here each commit might have brought the kill forward, so no size is ruled out in advance.
+awk 'BEGIN {
+  print "kill after write 2500"
+  for (i = 0; i < 1000; i++) print "begin\nput counter", i, "\ncommit"
+  print "begin"; for (i = 1; i < 12000; i++) print "put key" i, i
+}' > busy
+timeout 60 "$PROGRAM" compare busy --summary > out || { echo "busy: exit code $?"; exit 1; }
+expect_row 'memory needed (pages)' '3,000 1 3,000 1'
