@@ -16,6 +16,9 @@ import ./store { Store }
 
 // `steps` are those of a run with any memory. Further runs keep their store at `scratch`.
 pub fn pages_needed(scratch: Path, policy: Policy, script: Script, steps: [Step]) -> Int {
+  // However many sizes there are to try, the script is run once at most.
+  claim Store.open.calls.size <= 1
+
   // A refused transaction never shows its full size, and with other memory the kill may move.
   kill = script.kill_at_write()
   can_kill_move = kill is not none and policy.protection() is :redo_log
