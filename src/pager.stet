@@ -35,6 +35,7 @@ pub type Pager {
   shadow: Shadow?,
   transaction: Transaction? = none,
   begun: Int = 0,
+  pages_used: List<page.Number> = [],
   lock: io.Lock,  // This keeps other runs out until the pager is dropped.
 }
   // Shadow pages protect the one policy that needs neither undo nor redo.
@@ -102,6 +103,9 @@ pub fn Pager.open(path: Path, capacity: Capacity) -> Pager {
 pub fn Pager.arm(edit self, kill: Kill) { @drive.arm(kill) }
 
 pub fn Pager.take_events(edit self) -> List<Event> { @drive.take_events() }
+
+// Returns the pages that have been read or changed since the last call, in order.
+pub fn Pager.take_pages_used(edit self) -> List<page.Number> { replace(edit @pages_used, []) }
 
 // Returns the transaction's number.
 pub fn Pager.begin(edit self) -> Int {
@@ -219,6 +223,7 @@ fn Pager.fetch(edit self, number: page.Number) {
   }
 
   @pages_needed = max(@pages_needed, @pinned_besides(number) + 1)
+  if @pages_used.last() != number { @pages_used.push(number) }
   if not @pool.frames.has(number) {
     @make_room(number)
     @pool.add(number, @read_saved(number))
