@@ -40,8 +40,8 @@ SPEC.md is a short brief. These are the choices that its owner may want to chang
   toward its cost. No checkpoint is taken unasked before that, so the log grows until then.
 - A script with a mistake in it doesn't run at all.
 - "Memory needed" is the least with which the policy refuses nothing, as far as the kill, whatever
-  `--memory` says. It's 0 if the script uses no page. Finding it can take more runs of the script:
-  one with no limit, and under the redo log, one for each size that a kill at a write might save.
+  `--memory` says. It's 0 if the script uses no page. Finding it can take one more run of the script,
+  with no limit on memory.
 - A data page is always written as 4,096 bytes. The log leaves out a page's padding.
 - The work that all policies do alike isn't shown or counted: syncing the files and reading every page
   to build the index when a store is opened, and setting the flag in the file `syncing`.

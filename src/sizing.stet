@@ -3,71 +3,49 @@
 // That's usually the most pages that it had to hold at once. But a redo log with less memory writes
 // committed pages sooner, so a kill at a write may strike before the line that needed the most.
 // Neither more memory nor less is sure to bring that kill forward, so the sizes have to be tried.
-import io
-import ./drive { Kill }
+import ./drive { WriteCount }
 import ./event { Event }
 import ./folder
 import ./page
 import ./policy { Policy }
 import ./pool { Capacity }
+import ./rehearsal { Rehearsal }
 import ./script { Script }
 import ./session { Step }
 import ./store { Store }
 
-// `steps` are those of a run with any memory. Further runs keep their store at `scratch`.
+// `steps` are those of a run with any memory. A further run keeps its store at `scratch`.
 pub fn pages_needed(scratch: Path, policy: Policy, script: Script, steps: [Step]) -> Int {
   // However many sizes there are to try, the script is run once at most.
   claim Store.open.calls.size <= 1
 
-  // A refused transaction never shows its full size, and with other memory the kill may move.
-  kill = script.kill_at_write()
-  can_kill_move = kill is not none and policy.protection() is :redo_log
-  if not can_kill_move and not steps.any(step => step.outcome is :refused(_)) {
-    return most_pages(steps)
+  if policy.protection() is :redo_log and script.kill_at_write() is some(kill) {
+    unlimited = run_unlimited(scratch, policy, script.with_endless_wait())
+    rehearsed = Rehearsal.new(unlimited, kill.write)
+    for memory in sizes_to_try(unlimited, kill.write) {
+      if not rehearsed.refuses(memory) { return memory }
+    }
+
+    return most_pages(unlimited)
   }
 
-  var unlimited = List<Step>()
-  run_afresh(scratch, policy, script.with_endless_wait(), Int.max_value(), step => {
-    unlimited.push(step)
-  })
-
-  for memory in sizes_to_try(unlimited, kill) {
-    if refuses_nothing(scratch, policy, script, memory) { return memory }
-  }
-
-  most_pages(unlimited)
+  // A refused transaction never shows its full size.
+  is_refused = steps.any(step => step.outcome is :refused(_))
+  if is_refused { most_pages(run_unlimited(scratch, policy, script)) } else { most_pages(steps) }
 }
 
 fn most_pages(steps: [Step]) -> Int { steps.last()?.pages_needed else 0 }
 
-fn run_afresh<E>(
-  scratch: Path,
-  policy: Policy,
-  script: Script,
-  memory: Capacity,
-  report: fn(Step) fails E,
-) {
-  io.remove_tree(scratch, durable: false)
+fn run_unlimited(scratch: Path, policy: Policy, script: Script) -> List<Step> {
   folder.create(scratch, policy)
-  _ = session.run(Store.open(scratch, memory), script, report)
-}
-
-data TooSmall {}
-
-fn refuses_nothing(scratch: Path, policy: Policy, script: Script, memory: Capacity) -> Bool {
-  run_afresh(scratch, policy, script, memory, step => {
-    if step.outcome is :refused(_) { fail TooSmall {} }
-  }) catch TooSmall(_) {
-    return false
-  }
-
-  true
+  var steps = List<Step>()
+  _ = session.run(Store.open(scratch, Int.max_value()), script, step => steps.push(step))
+  steps
 }
 
 // The sizes that are too small for some step of a run with no limit, but might be killed by then,
-// smallest first. To try every size would take thousands of runs for one large transaction.
-fn sizes_to_try(unlimited: [Step], kill: Kill?) -> List<Capacity> {
-  fatal_write = kill?.write else return []
+// smallest first. To rehearse every size would be slow for a very large transaction.
+fn sizes_to_try(unlimited: [Step], fatal_write: WriteCount) -> List<Capacity> {
   var sizes = List<Capacity>(), needed = 1, countdown = Countdown {}
   for step in unlimited {
     if step.line?.statement is some(:kill_later(_)) { countdown.writes_left = fatal_write }
