@@ -195,6 +195,13 @@ test "the same write falls before one policy's commit and after another's" with 
   })
 }
 
+test "a record whose value is the word absent doesn't look missing" with scenarios {
+  with_tool(() => {
+    output = run_command("compare -", "begin\nput ann absent\ncommit\nget ann\nget bob").stdout
+    expect row(output, "4 get ann") != row(output, "5 get bob")
+  })
+}
+
 test "an empty script costs nothing" with scenarios {
   with_tool(() => {
     expect row(run_command("compare -").stdout, "bytes written") == ["0", "0", "0", "0"]
