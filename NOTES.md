@@ -42,6 +42,7 @@ SPEC.md is a short brief. These are the choices that its owner may want to chang
 - "Memory needed" is the least with which the policy refuses nothing, as far as the kill, whatever
   `--memory` says. It's 0 if the script uses no page. Finding it can take one more run of the script,
   with no limit on memory.
+- A comparison shows values in quotes, and cuts keys, values and lines at 24 columns, with a `…`.
 - A data page is always written as 4,096 bytes. The log leaves out a page's padding.
 - The work that all policies do alike isn't shown or counted: syncing the files and reading every page
   to build the index when a store is opened, and setting the flag in the file `syncing`.

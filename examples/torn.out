@@ -58,8 +58,8 @@ records afterwards         5                           5                        
 
 RECORDS AFTERWARDS         SHADOW PAGES                UNDO LOG                   REDO LOG                   UNDO+REDO LOG
                            no-steal, force             steal, force               no-steal, no-force         steal, no-force
-ann                        100                         100                        100                        100
-bob                        100                         100                        100                        100
-cat                        100                         100                        100                        100
-dan                        100                         100                        100                        100
-eve                        100                         100                        100                        100
+ann                        "100"                       "100"                      "100"                      "100"
+bob                        "100"                       "100"                      "100"                      "100"
+cat                        "100"                       "100"                      "100"                      "100"
+dan                        "100"                       "100"                      "100"                      "100"
+eve                        "100"                       "100"                      "100"                      "100"

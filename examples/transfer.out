@@ -73,11 +73,11 @@ records afterwards         5                        5                     5     
 
 RECORDS AFTERWARDS         SHADOW PAGES             UNDO LOG              REDO LOG                   UNDO+REDO LOG
                            no-steal, force          steal, force          no-steal, no-force         steal, no-force
-ann                        70                       70                    70                         70
-bob                        100                      100                   100                        100
-cat                        100                      100                   100                        100
-dan                        100                      100                   100                        100
-eve                        130                      130                   130                        130
+ann                        "70"                     "70"                  "70"                       "70"
+bob                        "100"                    "100"                 "100"                      "100"
+cat                        "100"                    "100"                 "100"                      "100"
+dan                        "100"                    "100"                 "100"                      "100"
+eve                        "130"                    "130"                 "130"                      "130"
 
 REFUSALS
 shadow pages: T3 refused at line 23: no room for page 2, as no-steal can't release pages 0, 1

@@ -31,12 +31,15 @@ fn Table.add_heading(edit self, title: Str) {
 
 fn shorten(text: Str) -> Text { unicode.truncate(text, text_width) }
 
+// The quotes tell a value such as "absent" from the table's own words.
+fn quote(value: Str) -> Text { "\"{shorten(value)}\"" }
+
 fn describe_all(events: [Event]) -> List<Text> { events.map(happened => happened.describe()) }
 
 fn step_cells(step: Step) -> List<Text> {
   outcome: List<Text> = match step.outcome {
     :done => []
-    :found(_, some(value)) => [shorten("=> {value}")]
+    :found(_, some(value)) => ["=> {quote(value)}"]
     :found(_, none) => ["=> absent"]
     :committed(transaction) => ["=> T{transaction} committed"]
     :aborted(transaction) => ["=> T{transaction} aborted"]
@@ -86,7 +89,7 @@ fn Table.add_records(edit self) {
   if keys.is_empty() { return }
   @add_heading("RECORDS AFTERWARDS")
   for key in keys {
-    @add(shorten(key), trial => [shorten(trial.records.get(key) else "(absent)")])
+    @add(shorten(key), trial => [trial.records.get(key).map(value => quote(value)) else "(absent)"])
   }
 }
 

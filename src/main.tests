@@ -191,7 +191,7 @@ test "the same write falls before one policy's commit and after another's" with 
     expect row(output, "records afterwards") == ["0", "0", "0", "0"]
     later = run_command("compare -", "begin\nkill after write 2\nput ann 1\ncommit").stdout
     expect row(later, "commits acknowledged") == ["0", "0", "0", "0"]
-    expect row(later, "ann") == ["1", "(absent)", "1", "(absent)"]
+    expect row(later, "ann") == [`"1"`, "(absent)", `"1"`, "(absent)"]
   })
 }
 
