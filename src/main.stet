@@ -55,7 +55,6 @@ RunOptions is cli.Cli { memory as "-m --memory PAGES" }
 claim never uses files except [
   files.read,
   io.with_temp_folder,
-  io.remove_tree,
   io.lock,
   folder.create,
   Drive.open,
@@ -72,6 +71,10 @@ claim never uses Drive.write_page except [
   recovery.restore,
   Shadow.commit,
 ]
+
+// A log is only emptied where it's proved that the data file has all that it needs from it.
+claim never uses Drive.empty except [log.empty, shadow.recover, Shadow.commit]
+claim never uses log.empty except [Pager.checkpoint, recovery.recover]
 
 const exit_refused: u8 = 1
 const exit_bad_request: u8 = 2
