@@ -72,6 +72,14 @@ claim never uses Drive.write_page except [
   Shadow.commit,
 ]
 
+// Each of these is proved to log just its own kind of record, so only a commit can log one.
+claim never uses log.append except [
+  Pager.change_frame,
+  Pager.log_new_page,
+  Pager.abort,
+  Pager.commit,
+]
+
 // A log is only emptied where it's proved that the data file has all that it needs from it.
 claim never uses Drive.empty except [log.empty, shadow.recover, Shadow.commit]
 claim never uses log.empty except [Pager.checkpoint, recovery.recover]

@@ -82,6 +82,8 @@ spec fn has_logged(transaction: Int, number: page.Number, image: page.Image) -> 
 
 // Opens the store and recovers it.
 pub fn Pager.open(path: Path, capacity: Capacity) -> Pager {
+  claim if succeeds { result.pool.capacity == capacity }
+
   var opened = folder.open(path)
   policy = opened.policy
   shadow_pages: Shadow? = if policy.protection() is :shadow_pages {
@@ -147,6 +149,8 @@ fn Pager.change_frame(edit self, number: page.Number, take image: page.Image) {
   claim every other: page.Number {
     other == number or @pool.frames.get(other) == (old @pool).frames.get(other)
   }
+
+  claim before log.append(_, _, entry, _) { entry.kind == :old_page(number) }
 
   // With steal, a transaction's first change to a page logs what the page held.
   claim if succeeds
@@ -314,6 +318,7 @@ fn Pager.overwrite(edit self, number: page.Number, reason: event.Reason) {
 // Returns the record's position.
 fn Pager.log_new_page(edit self, number: page.Number) -> Size {
   proved require not @policy.forces
+  claim before log.append(_, _, entry, _) { entry.kind == :new_page(number) }
 
   transaction = @transaction else panic("an unfinished page has a transaction")
   log.append(edit @drive, @policy, transaction.entry(:new_page(number)), @pool.frames[number].image)
@@ -484,6 +489,7 @@ pub fn Pager.abort(edit self) {
   }
 
   claim before Drive.write_page(_, _, _, _, _) { log.append never called }
+  claim before log.append(_, _, entry, _) { entry.kind is :abort }
 
   // With no abort record, a recovery would put these old pages back over a later commit's.
   claim if succeeds

@@ -65,6 +65,12 @@ pub fn recover(edit drive: Drive, policy: Policy) {
       and has_restored(records_to_undo(contents.entries), :undo)
   }
 
+  // No other page is put back, such as an aborted transaction's.
+  claim before restore(_, given, _) {
+    last log.scan returned contents
+      and (given == records_to_redo(contents.entries) or given == records_to_undo(contents.entries))
+  }
+
   claim before restore(_, _, _) { log.empty never called }
   claim if succeeds { drive.size(:log) == 0 }
 
@@ -109,6 +115,17 @@ fn restore(edit drive: Drive, records: [Located], reason: Reason) {
     every located in records {
       located.entry.kind is :old_page(number) | :new_page(number) and has_copied(located.at, number)
     }
+  }
+
+  claim before Drive.write_page(_, number, place, image, _) {
+    place == number
+      and last log.read_image(_, at) returned read
+      and read == image
+      and any located in records {
+        located.at == at
+          and located.entry.kind is :old_page(logged) | :new_page(logged)
+          and logged == number
+      }
   }
 
   for located in records {

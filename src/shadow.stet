@@ -93,6 +93,11 @@ pub fn Shadow.commit(edit self, edit drive: Drive, pool: Pool, numbers: [page.Nu
   claim before Drive.empty(_, file) { file == old @current and save_table returned _ }
   claim before Drive.write_page(_, _, place, _, _) { not (old @table).places.values().has(place) }
 
+  // No two of the new pages share a place.
+  claim before Drive.write_page(_, _, place, _, _) {
+    every Drive.write_page(_, _, earlier, _, _) returned _ { earlier < place }
+  }
+
   // The table that's written names each of the pages where it was put, and moves no other.
   claim if succeeds {
     any save_table(_, file, table) returned _ {
@@ -108,7 +113,12 @@ pub fn Shadow.commit(edit self, edit drive: Drive, pool: Pool, numbers: [page.Nu
       }
   }
 
-  for index, place in unused_places(@table, numbers.size) {
+  places = unused_places(@table, numbers.size)
+  for index, place in places {
+    invariant every Drive.write_page(_, _, earlier, _, _) returned _ {
+      index > 0 and earlier <= places[index - 1]
+    }
+
     invariant every Drive.write(_, file, _, _, _) returned _ { file is :data }
     invariant every done in numbers[..index] { is_placed(@table, done, pool) }
     invariant every other: page.Number {
