@@ -12,6 +12,15 @@ SPEC.md is a short brief. These are the choices that its owner may want to chang
 - **Should an early kill lower "memory needed"?** Here it does. A redo log that's short of memory
   writes pages sooner, so a kill at a write can strike before the line that would be refused. More
   memory than is "needed" can then put the kill off, and bring that refusal back.
+- **Should a store notice all damage to its files?** Here the promises are about crashes. Under the
+  three logs, two kinds of damage lose acknowledged records with no warning, and can leave part of a
+  transaction. A data page that's been zeroed or cut off looks like one that was never written, and
+  damage to the log's last synced records, or a log cut short, looks like a torn write. To notice
+  them, the store would have to record its files' lengths and its used pages. That would add writes
+  and syncs that no policy needs for recovery to the costs that students compare.
+- **Should `create` fill an empty folder in place?** Here it swaps in a new folder, so that a store
+  appears whole or not at all. So it refuses `.` and a link to an empty folder, and a shell that's
+  inside the folder has to enter it again.
 
 ## Rules that must always hold
 1. Once I'm told that a transaction committed, it is still there after any crash, even a crash
@@ -50,6 +59,6 @@ SPEC.md is a short brief. These are the choices that its owner may want to chang
   disk space for that.
 - A store is opened by one run at a time, and another is turned away at once. `create` takes only a
   new or empty folder.
-- Damage that no crash could cause is reported where a checksum shows it, and isn't repaired. Damage
-  to the log's last synced records looks like a torn write, and a data page that's been zeroed or cut
-  off under a log looks like one that was never written. Neither is reported.
+- Damage that no crash could cause is reported where a checksum shows it, and isn't repaired.
+- The policy's file has no checksum. If the log calls for redo or undo that the policy lacks, the
+  store is reported as damaged, and the log is kept.

@@ -64,7 +64,7 @@ crash itself, or about the bytes that stand for a page or a log record.
 
 **Proved**
 - **What's logged.** Only a policy that steals logs old pages, only one that doesn't force logs new
-  pages, and shadow paging logs nothing.
+  pages, and shadow paging logs nothing. Only a commit logs a commit record.
 - **Memory.** The pool never holds more pages than it's allowed. A page that's changed is marked
   unfinished, and without steal it doesn't leave memory to make room. A page is refused room only if
   memory is full of such pages, and then exactly those are named.
@@ -75,24 +75,26 @@ crash itself, or about the bytes that stand for a page or a log record.
 - **A commit** of any change under a log writes its commit record. Before that, every unfinished page
   in memory is written (force) or logged (no-force), and with force, the data file is then synced.
   The log is synced after the record, and only then does the script's line count as committed.
-- **A shadow commit** writes every unfinished page to a place that the current table doesn't name,
-  and syncs them. Then it writes and syncs a table that names those places and moves no other page.
-  That recovery takes the newest whole table is only tested.
+- **A shadow commit** writes every unfinished page to a place of its own that the current table
+  doesn't name, and syncs them. Then it writes and syncs a table that names those places and moves no
+  other page. That recovery takes the newest whole table is only tested.
 - **An abort** of any change under steal logs its abort record. Before that, each stolen page's old
   version is copied back from the log, and synced. Restoring the pages in memory is only tested.
 - **Recovery** picks, of the records that it read, exactly the new pages of committed transactions
-  for redo, in order, and exactly the old pages of unfinished ones for undo. It copies each of those
-  that its policy needs to the data file before it empties the log. Reading the log, and the order of
-  the copying, are only tested.
+  for redo, in order, and exactly the old pages of unfinished ones for undo. It copies each of those,
+  and no other, to the data file before it empties the log. Reading the log, and the order of the
+  copying, are only tested.
 - **The log is only emptied** when all that was written to the data file has been synced. A checkpoint
   first writes each page that's marked as being only in the log. That a page keeps this mark through
   an abort is only tested, as is the syncing of what an earlier run left in the files.
 
 **Checked by the compiler:** once a store has been created, its files are only written through
-drive.stet, and its pages only by the four functions that src/main.stet lists.
+drive.stet, and its pages only by the four functions that src/main.stet lists. Only a checkpoint or a
+recovery empties the log.
 
 **Checked at run time:** the pool has room each time that a page is added, and each page, log record
-and page table has the right checksum.
+and page table has the right checksum. Some damage to a store's files goes unnoticed, and NOTES.md
+says which.
 
 **Only tested**
 - That acknowledged transactions survive and partial ones never show. Under each policy, a fixed
@@ -105,11 +107,12 @@ and page table has the right checksum.
 - That the writes and syncs shown for a run and for its recovery are the calls that the disk got, in
   order, and that recovery's verdicts agree with what was logged. A run's reads, and the reasons
   that it gives for its writes, are only checked in examples.
+- That no text in a torn record changes how the log is read.
 - That the memory needed is the least with which nothing is refused, even with a kill at a write.
 
 ## The code
 Start at src/pager.stet, where the two switches take effect. Below it are pool.stet (memory),
 log.stet and recovery.stet, shadow.stet, and drive.stet (the files and the kill point). Above it,
-store.stet keeps records in pages, session.stet runs a script, and trial.stet, sizing.stet and
-comparison.stet make the comparison. To read a file without its proofs, run
+store.stet keeps records in pages, session.stet runs a script, and trial.stet, sizing.stet,
+rehearsal.stet and comparison.stet make the comparison. To read a file without its proofs, run
 `stet doc src/pager.stet --code`. NOTES.md has the finer rules.
