@@ -93,8 +93,10 @@ drive.stet, and its pages only by the four functions that src/main.stet lists. O
 recovery empties the log.
 
 **Checked at run time:** the pool has room each time that a page is added, and each page, log record
-and page table has the right checksum. Some damage to a store's files goes unnoticed, and NOTES.md
-says which.
+and page table has the right checksum.
+
+**Not promised:** the promises are about crashes. If a store's file is cut or zeroed from outside, you
+can lose acknowledged records, or see part of a transaction, with no warning.
 
 **Only tested**
 - That acknowledged transactions survive and partial ones never show. Under each policy, a fixed
