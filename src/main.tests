@@ -26,6 +26,17 @@ test "records last from one run to the next" with scenarios {
   })
 }
 
+test "a store can be made in the folder that I'm in, and used at once" with scenarios {
+  with_tool(() => {
+    expect run_command("create . --steal yes --force no") == CommandResult {}
+    expect run_command("run . -", "begin\nput ann 100\ncommit\nbegin\nput ann 0\nkill\n")
+      == CommandResult { stdout: "T1 committed\nkilled at line 6\n" }
+    expect run_command("create . --steal no --force yes")
+      == complaint(3, "can't create the store: it already exists")
+    expect run_command("show .") == CommandResult { stdout: "ann = 100\n" }
+  })
+}
+
 test "a transaction that doesn't fit is refused, with the pages that were held" with scenarios {
   with_store(Policy { steals: false, forces: each(false, true) }, () => {
     expect run_command("run s - --memory 1", five_records) == CommandResult {
