@@ -168,6 +168,16 @@ test "two runs at once act as if one ran after the other" with scenarios {
   })
 }
 
+test "two creates at once act as if one ran after the other" with scenarios {
+  with_tool(() => {
+    name = each(".", "missing")
+    check_concurrent(
+      "create {name} --steal no --force yes",
+      each("create {name} --steal yes --force no", "create {name} --steal no --force yes"),
+    )
+  })
+}
+
 const transfer: [u8] = embed "../examples/transfer.txt"
 const transfer_compared: [u8] = embed "../examples/transfer.out"
 const torn: [u8] = embed "../examples/torn.txt"
