@@ -52,11 +52,15 @@ comment. Pass `-` to read a script from standard input.
     tmp/survive recover tmp/bank
     tmp/survive show tmp/bank
 
+`create` makes the folder if it's missing, or puts the store in an empty one, which can be `.` or a
+link. It refuses a folder that has anything in it. If it's cut short, it may leave files that aren't a
+store in a folder that was already there. Empty the folder, hidden files too, and try again.
+
 `run` prints `T1 committed` once that transaction is safe. A kill leaves the files as they were at
 that moment. Whichever command opens the store next recovers it, and `recover` prints the steps.
 
 The exit code is 1 if `run` refused a transaction, 2 for a mistake in the command or the script, and 3
-if the store is damaged or in use, or a file can't be written.
+if the store is damaged or in use, or can't be created, or a file can't be written.
 
 ## How far to trust it
 The proofs are about which writes and syncs are made, and in what order. None of them is about a

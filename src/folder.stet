@@ -18,26 +18,77 @@ pub type Folder { pub policy: Policy, pub drive: Drive, pub lock: io.Lock }
 
 pub fn files_for(policy: Policy) -> List<StoreFile> {
   claim result.has(:log) == (policy.steals or not policy.forces)
+  claim result.first() is some(:data)
 
   if policy.protection() is :shadow_pages { [:data, :table_a, :table_b] } else { [:data, :log] }
 }
 
-// The store appears whole or not at all, and never in a folder that already has something in it.
-pub fn create(path: Path, policy: Policy) {
-  options = system.TreeOptions {
-    max_total_bytes: Size.largest(),
-    mode: 0o666,
-    allow_empty_target: true,
-  }
+fn first_contents(file: StoreFile) -> List<u8> {
+  if file is :table_a { shadow.first_table() } else { [] }
+}
 
+// Makes a store in a folder that's empty or missing.
+pub fn create(path: Path, policy: Policy) {
+  {
+    if io.stat(path)?.kind is some(:folder) { fill(path, policy) } else { make(path, policy) }
+    sync_names(path)
+  } catch io.Error(e) {
+    fail e.reason.error()
+  }
+}
+
+// The folder appears with the whole store in it, or not at all.
+fn make(path: Path, policy: Policy) {
+  options = system.TreeOptions { max_total_bytes: Size.largest(), mode: 0o666 }
   file_trees.save_tree_with(path, options, (edit tree) => {
     tree.add_file(policy_file, fill: add => add(bytes.encode(policy)))
     for file in files_for(policy) {
-      tree.add_file(file.file_name, fill: add => {
-        if file is :table_a { add(shadow.first_table()) }
-      })
+      tree.add_file(file.file_name, fill: add => add(first_contents(file)))
     }
   })
+}
+
+// The folder isn't replaced, since a shell may be in it or a link may lead to it.
+fn fill(path: Path, policy: Policy) {
+  if not io.list_names(path).is_empty() { fail io.error(path, :exists) }
+
+  // Every policy starts with the data file, so of two runs that got this far, one stops there.
+  for file in files_for(policy) {
+    created = io.create_new("{path}/{file.file_name}", replacing: none)
+    created.add(first_contents(file))
+    created.sync()
+  }
+
+  // A folder is a store once it has a policy, so that comes whole, and when the rest is safe.
+  io.sync(path)
+  io.save_new("{path}/{policy_file}", bytes.encode(policy))
+}
+
+// Syncs the names that lead to the folder, since whoever made them may not have. With a link or a
+// relative path, the names that were given aren't those of the folders that it's really in.
+fn sync_names(path: Path) {
+  sync_folders_above(path)
+  real = io.real_path(path) catch io.Error { reason: :denied, .. } { return }
+  if real != path.display() { sync_folders_above(system.any_path(real)) }
+}
+
+fn sync_folders_above(path: Path) {
+  // A path begins at the root or at the working folder, and each later slash ends a folder's name.
+  spelling = path.encoded()
+  sync_folder_above(path, if spelling.starts_with("/") { 1 } else { 0 })
+  for end in 1..spelling.size {
+    if spelling[end] == '/' { sync_folder_above(path, end) }
+  }
+}
+
+// Syncs the folder whose name ends at that byte of the path, unless this user or this disk can't.
+fn sync_folder_above(path: Path, end: Int) {
+  reason = match Disk.open_above(:path(path), end) {
+    :ok(folder) => if Disk.sync(folder, true) is :failed(why) { why } else { return }
+    :failed(why) => why
+  }
+
+  if reason is not (:denied | :invalid | :unsupported) { fail io.error(path, reason) }
 }
 
 pub fn open(path: Path) -> Folder {
@@ -46,6 +97,6 @@ pub fn open(path: Path) -> Folder {
   }
 
   policy = bytes.try_decode<Policy>(saved) else fail Damaged { problem: "its policy is corrupt" }
-  lock = io.lock("{path}/", 0s) catch io.Error { reason: :busy, .. } { fail InUse {} }
+  lock = io.lock(path, 0s) catch io.Error { reason: :busy, .. } { fail InUse {} }
   Folder { policy, drive: Drive.open(path, files_for(policy)), lock }
 }

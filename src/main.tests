@@ -7,6 +7,14 @@ const five_records = "begin\nput a 1\nput b 2\nput c 3\nput d 4\nput e 5\ncommit
 
 fn with_tool(scene: fn()) { scenarios.run(main, autostart: false, scene) }
 
+// A simulated machine's working folder starts with a folder in it, for a server's data.
+fn in_empty_folder(scene: fn()) {
+  with_tool(() => {
+    io.remove_tree("data")
+    scene()
+  })
+}
+
 // Runs the scene on a machine that has an empty store called s.
 fn with_store(policy: Policy, scene: fn()) {
   steal = if policy.steals { "yes" } else { "no" }
@@ -27,7 +35,7 @@ test "records last from one run to the next" with scenarios {
 }
 
 test "a store can be made in the folder that I'm in, and used at once" with scenarios {
-  with_tool(() => {
+  in_empty_folder(() => {
     expect run_command("create . --steal yes --force no") == CommandResult {}
     expect run_command("run . -", "begin\nput ann 100\ncommit\nbegin\nput ann 0\nkill\n")
       == CommandResult { stdout: "T1 committed\nkilled at line 6\n" }
@@ -169,7 +177,7 @@ test "two runs at once act as if one ran after the other" with scenarios {
 }
 
 test "two creates at once act as if one ran after the other" with scenarios {
-  with_tool(() => {
+  in_empty_folder(() => {
     name = each(".", "missing")
     check_concurrent(
       "create {name} --steal no --force yes",

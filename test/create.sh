@@ -4,7 +4,7 @@ set -e
 top=$PWD
 ln -s bank link
 
-for name in "$top/bank" . ../bank ../link "$top/link/"; do
+for name in "$top/bank" . ../bank ../link "$top/link/" ../link/.; do
   mkdir bank
   cd bank
   "$PROGRAM" create "$name" --steal yes --force no
