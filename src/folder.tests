@@ -115,3 +115,25 @@ test "a create that's cut short leaves the whole store, or none" {
 
   panic("the store was never made")
 }
+
+test "a commit lasts, even if the create before it stopped short of its last syncs" {
+  (policy, was_there) = (each(all_policies[0], all_policies[3]), each(false, true))
+  for changes in 0..1000 {
+    io.remove_tree("store")
+    if was_there { file_details.make_folder("store", 0o777, durable: false) }
+    Fs.failing_changes = [changes]
+    create("store", policy) catch _ {}
+    if not Fs.failing_changes.is_empty() { return }
+
+    var opened = Store.open("store", 1) catch NotAStore(_) { continue }
+    _ = opened.begin()
+    opened.put("ann", "1")
+    opened.commit()
+    _ = take opened
+    Disk.restart(0)
+    var recovered = Store.open("store", 1)
+    expect recovered.get("ann") == "1"
+  }
+
+  panic("the store was never made")
+}
