@@ -41,7 +41,8 @@
 - A comparison shows values in quotes, and cuts keys, values and lines at 24 columns, with a `…`.
 - A data page is always written as 4,096 bytes. The log leaves out a page's padding.
 - The work that all policies do alike isn't shown or counted: syncing the files and reading every page
-  to build the index when a store is opened, and setting the flag in the file `syncing`.
+  to build the index when a store is opened, and setting the flag in the file `syncing`. The first
+  time, the names that lead to the store are synced too, in case `create` was cut short.
 - If a run ended inside a sync, the next one first copies each of the store's files, and needs the
   disk space for that.
 - A store is opened by one run at a time, and another is turned away at once.

@@ -64,9 +64,12 @@ fn fill(path: Path, policy: Policy) {
   io.save_new("{path}/{policy_file}", bytes.encode(policy))
 }
 
-// Syncs the names that lead to the folder, since whoever made them may not have. With a link or a
-// relative path, the names that were given aren't those of the folders that it's really in.
+// Syncs the names in the folder and those that lead to it, since whoever made them may not have.
+// With a link or a relative path, the folders that were named aren't all that it's really in.
 fn sync_names(path: Path) {
+  claim never uses files except [files.read, io.sync, Disk.sync]
+
+  io.sync(path)
   sync_folders_above(path)
   real = io.real_path(path) catch io.Error { reason: :denied, .. } { return }
   if real != path.display() { sync_folders_above(system.any_path(real)) }
@@ -98,5 +101,8 @@ pub fn open(path: Path) -> Folder {
 
   policy = bytes.try_decode<Policy>(saved) else fail Damaged { problem: "its policy is corrupt" }
   lock = io.lock(path, 0s) catch io.Error { reason: :busy, .. } { fail InUse {} }
+
+  // The first run can't tell whether `create` got as far as its last syncs.
+  if not io.exists("{path}/{drive.flag_file}") { sync_names(path) }
   Folder { policy, drive: Drive.open(path, files_for(policy)), lock }
 }

@@ -57,6 +57,7 @@ claim never uses files except [
   io.with_temp_folder,
   io.lock,
   folder.create,
+  folder.sync_names,
   Drive.open,
   Drive.write,
   Drive.sync,
