@@ -91,6 +91,8 @@ crash itself, or about the bytes that stand for a page or a log record.
 - **The log is only emptied** when all that was written to the data file has been synced. A checkpoint
   first writes each page that's marked as being only in the log. That a page keeps this mark through
   an abort is only tested, as is the syncing of what an earlier run left in the files.
+- **`create`**, in a folder that was already there, makes files only after it has found that empty,
+  and only under names that are free. Making a missing folder is only tested.
 
 **Checked by the compiler:** once a store has been created, its files are only written through
 drive.stet, and its pages only by the four functions that src/main.stet lists. Only a checkpoint or a
@@ -114,6 +116,8 @@ can lose acknowledged records, or see part of a transaction, with no warning.
   order, and that recovery's verdicts agree with what was logged. A run's reads, and the reasons
   that it gives for its writes, are only checked in examples.
 - That no text in a torn record changes how the log is read.
+- That `create` uses the very folder that's named, and that the store outlasts a power cut. One that's
+  cut short at any change to the disk leaves a whole store or none, and of two at once, one succeeds.
 - That the memory needed is the least with which nothing is refused, even with a kill at a write.
 
 ## The code

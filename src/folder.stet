@@ -48,8 +48,25 @@ fn make(path: Path, policy: Policy) {
   })
 }
 
+spec fn has_found_empty(path: Path) -> Bool {
+  any io.list_names(listed) returned names { listed.bytes == path.bytes and names.is_empty() }
+}
+
 // The folder isn't replaced, since a shell may be in it or a link may lead to it.
 fn fill(path: Path, policy: Policy) {
+  // It only makes files whose names are free, and only after it has found the folder empty.
+  claim never uses files except [
+    files.read,
+    io.create_new,
+    io.File.add,
+    io.File.sync,
+    io.sync,
+    io.save_new,
+  ]
+
+  claim before io.create_new(_, _) { has_found_empty(path) }
+  claim before io.save_new(_, _, _) { has_found_empty(path) }
+
   if not io.list_names(path).is_empty() { fail io.error(path, :exists) }
 
   // Every policy starts with the data file, so of two runs that got this far, one stops there.
