@@ -31,6 +31,11 @@ only the totals. Next, give them the memory that they need, or tear a write in t
     tmp/survive compare examples/transfer.txt --memory 3 --summary
     tmp/survive compare examples/torn.txt
 
+"Memory needed" is the least with which the policy would refuse nothing if the script's
+`kill after write N` or `kill during write N` weren't there. A plain `kill` still ends the script.
+The figure doesn't depend on `--memory`, and can be above it in a run that was killed before any
+refusal.
+
 ## Scripts
 A script has one statement on each line, and at most one kill point. A line that starts with `#` is a
 comment. Pass `-` to read a script from standard input.
@@ -118,7 +123,8 @@ can lose acknowledged records, or see part of a transaction, with no warning.
 - That no text in a torn record changes how the log is read.
 - That `create` uses the very folder that's named, and that the store outlasts a power cut. One that's
   cut short at any change to the disk leaves a whole store or none, and of two at once, one succeeds.
-- That the memory needed is the least with which nothing is refused, even with a kill at a write.
+- That the memory needed is the least with which nothing is refused when a kill at a write is left
+  out, that it's enough wherever the kill falls, and that it's the same for both no-steal policies.
 
 ## The code
 Start at src/pager.stet, where the two switches take effect. Below it are pool.stet (memory),

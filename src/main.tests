@@ -214,6 +214,139 @@ test "with the memory that they need, no policy refuses" with scenarios {
   })
 }
 
+// A transaction that gives each of the one-letter keys the value 1.
+fn put_each(keys: Str) -> Text {
+  "begin\n" + keys.char_list().map(key => "put {key} 1\n").join("") + "commit\n"
+}
+
+test "a kill at a write doesn't lower the memory needed" with scenarios {
+  with_tool(() => {
+    source = "{put_each("abcde")}kill after write 1\n{put_each("fghijklm")}"
+    summary = """
+      Each policy has 2 pages of memory.
+
+      COST OF THE RUN            SHADOW PAGES     UNDO LOG      REDO LOG            UNDO+REDO LOG
+                                 no-steal, force  steal, force  no-steal, no-force  steal, no-force
+      commits acknowledged       1                1             1                   1
+      transactions refused       1                0             0                   0
+      memory needed (pages)      3                1             3                   1
+      pages read                 0                0             0                   0
+      data pages written         2                2             1                   0
+      old pages logged (undo)    0                3             0                   3
+      new pages logged (redo)    0                0             2                   2
+      commits and aborts logged  0                1             1                   1
+      page tables written        1                0             0                   0
+      bytes written              8,215            8,344         4,296               322
+      syncs                      2                3             1                   1
+
+      RECOVERY                   SHADOW PAGES     UNDO LOG      REDO LOG            UNDO+REDO LOG
+                                 no-steal, force  steal, force  no-steal, no-force  steal, no-force
+      pages repaired             0                1             2                   3
+      records afterwards         5                5             5                   5
+
+      REFUSALS
+      shadow pages: T2 refused at line 17: no room for page 3, as no-steal can't release pages 1, 2
+
+      """
+    expect run_command("compare - --summary", source) == CommandResult { stdout: summary }
+  })
+}
+
+test "the memory needed is one that refuses nothing" with scenarios {
+  with_tool(() => {
+    source = "{put_each("abcdefgh")}kill after write 1\n{put_each("iaejklm")}"
+    summary = """
+      Each policy has 3 pages of memory.
+
+      COST OF THE RUN            SHADOW PAGES     UNDO LOG      REDO LOG            UNDO+REDO LOG
+                                 no-steal, force  steal, force  no-steal, no-force  steal, no-force
+      commits acknowledged       1                1             1                   1
+      transactions refused       1                0             1                   0
+      memory needed (pages)      4                1             4                   1
+      pages read                 0                0             2                   0
+      data pages written         2                2             0                   0
+      old pages logged (undo)    0                3             0                   3
+      new pages logged (redo)    0                0             2                   2
+      commits and aborts logged  0                1             1                   1
+      page tables written        1                0             0                   0
+      bytes written              8,215            8,317         254                 349
+      syncs                      2                3             1                   1
+
+      RECOVERY                   SHADOW PAGES     UNDO LOG      REDO LOG            UNDO+REDO LOG
+                                 no-steal, force  steal, force  no-steal, no-force  steal, no-force
+      pages repaired             0                1             2                   3
+      records afterwards         8                8             8                   8
+
+      REFUSALS
+      shadow pages: T2 refused at line 19: no room for page 3, as no-steal can't release pages 0, 1, 2
+      redo log: T2 refused at line 19: no room for page 3, as no-steal can't release pages 0, 1, 2
+
+      """
+    expect run_command("compare - --summary --memory 3", source)
+      == CommandResult { stdout: summary }
+  })
+}
+
+test "a run that's killed before any refusal can need more memory than it had" with scenarios {
+  with_tool(() => {
+    source = "begin\nput a 1\nkill during write 1\ncommit\n{put_each("bcdefghi")}"
+    summary = """
+      Each policy has 2 pages of memory.
+
+      COST OF THE RUN            SHADOW PAGES     UNDO LOG      REDO LOG            UNDO+REDO LOG
+                                 no-steal, force  steal, force  no-steal, no-force  steal, no-force
+      commits acknowledged       0                0             0                   0
+      transactions refused       0                0             0                   0
+      memory needed (pages)      3                1             3                   1
+      pages read                 0                0             0                   0
+      data pages written         1                1             0                   0
+      old pages logged (undo)    0                1             0                   1
+      new pages logged (redo)    0                0             1                   1
+      commits and aborts logged  0                0             0                   0
+      page tables written        0                0             0                   0
+      bytes written              2,048            2,079         29                  60
+      syncs                      0                1             0                   0
+
+      RECOVERY                   SHADOW PAGES     UNDO LOG      REDO LOG            UNDO+REDO LOG
+                                 no-steal, force  steal, force  no-steal, no-force  steal, no-force
+      pages repaired             0                1             0                   1
+      records afterwards         0                0             0                   0
+
+      """
+    expect run_command("compare - --summary", source) == CommandResult { stdout: summary }
+  })
+}
+
+test "the lines after a plain kill need no memory" with scenarios {
+  with_tool(() => {
+    source = "{put_each("a")}kill\n{put_each("bcdefghi")}"
+    summary = """
+      Each policy has 2 pages of memory.
+
+      COST OF THE RUN            SHADOW PAGES     UNDO LOG      REDO LOG            UNDO+REDO LOG
+                                 no-steal, force  steal, force  no-steal, no-force  steal, no-force
+      commits acknowledged       1                1             1                   1
+      transactions refused       0                0             0                   0
+      memory needed (pages)      1                1             1                   1
+      pages read                 0                0             0                   0
+      data pages written         1                1             0                   0
+      old pages logged (undo)    0                1             0                   1
+      new pages logged (redo)    0                0             1                   1
+      commits and aborts logged  0                1             1                   1
+      page tables written        1                0             0                   0
+      bytes written              4,117            4,158         88                  119
+      syncs                      2                3             1                   1
+
+      RECOVERY                   SHADOW PAGES     UNDO LOG      REDO LOG            UNDO+REDO LOG
+                                 no-steal, force  steal, force  no-steal, no-force  steal, no-force
+      pages repaired             0                0             1                   1
+      records afterwards         1                1             1                   1
+
+      """
+    expect run_command("compare - --summary", source) == CommandResult { stdout: summary }
+  })
+}
+
 test "the same write falls before one policy's commit and after another's" with scenarios {
   with_tool(() => {
     output = run_command("compare -", "begin\nput ann 1\nkill after write 1\ncommit").stdout

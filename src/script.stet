@@ -17,26 +17,8 @@ pub data Line { number: Int, text: Text, statement: Statement }
 // Transactions don't nest, changes are inside them, and there's at most one kill point.
 pub type Script { pub readonly lines: List<Line> }
 
-pub fn Script.kill_at_write(self) -> Kill? {
-  for line in @lines {
-    if line.statement is :kill_later(kill) { return kill }
-  }
-
-  none
-}
-
-// The same script, except that any kill at a write waits for one that never comes.
-pub fn Script.with_endless_wait(self) -> Script {
-  endless = Kill { write: Int.max_value(), tears: false }
-  Script {
-    lines: @lines.map(line => {
-      if line.statement is :kill_later(_) {
-        Line { ..line, statement: :kill_later(endless) }
-      } else {
-        line
-      }
-    }),
-  }
+pub fn Script.without_kill_at_write(self) -> Script {
+  Script { lines: @lines.filter(line => line.statement is not :kill_later(_)) }
 }
 
 pub table Problem | message: Str {

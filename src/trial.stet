@@ -12,7 +12,8 @@ pub data Trial {
   policy: Policy,
   steps: List<Step>,
   refusals: List<Refusal>,
-  pages_needed: Int,  // The least memory with which nothing is refused.
+  // The least memory with which nothing is refused, if no kill at a write comes.
+  pages_needed: Int,
   recovery_steps: List<Event>,
   records: Map<Text, Text>,
 }

@@ -3,7 +3,7 @@ import sim
 import system { FakeDisk }
 import unix { FakeProcess }
 import ./policy { all_policies }
-import ./workload { Workload, lines_of }
+import ./workload { Memory, Workload, lines_of }
 
 with Fs, Disk, FileInfo, FileControl = FakeDisk.new(), Process = FakeProcess.new()
 
@@ -49,24 +49,24 @@ fn fits(policy: Policy, source: Str, most: Capacity) -> List<Bool> {
 }
 
 // With two pages, the redo log writes one to make room, and is killed before it needs a third.
-test "less memory can bring the kill forward, and then less is needed" {
+test "less memory can bring the kill forward, but no less is needed" {
   policy = each(all_policies)
   source = put_each("abcde") + "kill after write 1\n" + put_each("fghijklm")
-  needed = if policy.steals { 1 } else if policy.forces { 3 } else { 2 }
-  expect fits(policy, source, 4) == List.filled_by(4, index => index + 1 >= needed)
-  expect try_script(policy, source, each(1..=4)).pages_needed == needed
+  first_fit = if policy.steals { 1 } else if policy.forces { 3 } else { 2 }
+  expect fits(policy, source, 4) == List.filled_by(4, index => index + 1 >= first_fit)
+  expect try_script(policy, source, each(1..=4)).pages_needed == if policy.steals { 1 } else { 3 }
 }
 
 // Three pages have room for the new page and for both of the committed ones, so neither is written.
-test "more memory can put the kill off, and bring a refusal back" {
+test "more memory can bring a refusal back, but not above the memory needed" {
   redo_log = Policy { steals: false, forces: false }
   source = put_each("abcdefgh") + "kill after write 1\n" + put_each("iaejklm")
   expect fits(redo_log, source, 5) == [false, true, false, true, true]
-  expect try_script(redo_log, source, each(1..=5)).pages_needed == 2
+  expect try_script(redo_log, source, each(1..=5)).pages_needed == 4
 }
 
 // With less than three pages, some were written earlier, so the checkpoint ends before the kill.
-test "less memory can put the kill off, and then more is needed than a run with no limit holds" {
+test "the memory needed counts the lines that a run with more memory is killed before" {
   source = put_each("abcd")
     + put_each("efgh")
     + put_each("ijkl")
@@ -74,25 +74,57 @@ test "less memory can put the kill off, and then more is needed than a run with 
     + put_each("aeim")
   redo_log = Policy { steals: false, forces: false }
   expect fits(redo_log, source, 4) == [false, false, true, true]
-  expect try_script(redo_log, source, each(1..=4)).pages_needed == 3
+  expect try_script(redo_log, source, each(1..=4)).pages_needed == 4
 }
 
 type Write = Int where 1 <= it <= 12
 
-test "the memory needed is the first size that fits, wherever a kill at a write falls" (
+test "the memory needed is the first size that fits with no kill at a write" (
   before: Workload,
   after: Workload,
   write: Write,
 ) {
-  policy = Policy { steals: false, forces: each(false, true) }
-  var lines = lines_of(before) + lines_of(after)
-  lines.insert(Sim.below(lines_of(before).size + 1), "kill after write {write}")
-  source = lines.join("\n")
-  var least = 1
-  while not try_script(policy, source, least).refusals.is_empty() { least += 1 }
+  set_time_limit(120s)
+  policy = each(all_policies)
+  var lines = lines_of(before) + lines_of(after), least = 1
+  while not try_script(policy, lines.join("\n"), least).refusals.is_empty() { least += 1 }
+
+  kill = "kill {sim.one_of(["after", "during"])} write {write}"
+  lines.insert(Sim.below(lines.size + 1), kill)
   for memory in [1, least, 99] {
-    expect try_script(policy, source, memory).pages_needed == least
+    expect try_script(policy, lines.join("\n"), memory).pages_needed == least
   }
+}
+
+test "wherever a kill falls, the memory needed is enough, and the same for both without steal" (
+  workload: Workload,
+  write: Write,
+  memory: Memory,
+) {
+  set_time_limit(120s)
+  var lines = lines_of(workload)
+  kill = each("kill", "kill after write {write}", "kill during write {write}")
+  lines.insert(Sim.below(lines.size + 1), kill)
+  source = lines.join("\n")
+  trials = all_policies.map(policy => try_script(policy, source, memory))
+  [shadow_pages, redo_log] = trials.filter(trial => not trial.policy.steals) else panic("not two")
+  expect shadow_pages.pages_needed == redo_log.pages_needed
+  for trial in trials {
+    for enough in max(trial.pages_needed, 1)..=trial.pages_needed + 2 {
+      expect try_script(trial.policy, source, enough).refusals.is_empty()
+    }
+  }
+}
+
+test "a script that uses no page needs none, and a plain kill ends a script" {
+  policy = each(all_policies)
+  idle = "begin\nget a\ndelete a\ncommit\ncheckpoint\n"
+  source = each(idle, "kill after write 1\n" + idle, idle + "kill\n" + twelve_records())
+  expect try_script(policy, source, 1).pages_needed == 0
+
+  // The first transaction is refused without steal, and the larger one is never reached.
+  refused = put_each("abcde") + "kill\n" + put_each("fghijklmnopqrstu")
+  expect try_script(policy, refused, 1).pages_needed == if policy.steals { 1 } else { 2 }
 }
 
 test "reading another page takes room too" {

@@ -22,25 +22,11 @@ head -c 5000000 /dev/zero | tr '\0' x > value
 "$PROGRAM" show store > out
 { printf 'long = '; cat value; echo; } | cmp - out
 
-# A kill at a write makes the redo log try sizes of memory, but mustn't make it try thousands. It
-# needs 200 pages to have 200 committed ones to write, and it never has 300.
-for case in '200 200' '300 5,000'; do
-  set -- $case
-  awk -v write="$1" 'BEGIN {
-    for (i = 0; i < 1000; i += 40) {
-      print "begin"; for (j = i; j < i + 40; j++) print "put old" j, j; print "commit"
-    }
-    print "kill after write " write "\nbegin"; for (i = 0; i < 20000; i++) print "put key" i, i
-  }' > doomed
-  timeout 60 "$PROGRAM" compare doomed --summary > out
-  expect_row 'memory needed (pages)' "5,000 1 $2 1"
-done
-
-# Here each commit might have brought the kill forward, so no size is ruled out in advance.
+# The memory needed counts all of a large transaction, though a kill at a write comes long before it.
 awk 'BEGIN {
-  print "kill after write 2500"
+  print "kill after write 300"
   for (i = 0; i < 1000; i++) print "begin\nput counter", i, "\ncommit"
-  print "begin"; for (i = 1; i < 12000; i++) print "put key" i, i
-}' > busy
-timeout 60 "$PROGRAM" compare busy --summary > out || { echo "busy: exit code $?"; exit 1; }
-expect_row 'memory needed (pages)' '3,000 1 3,000 1'
+  print "begin"; for (i = 1; i < 20000; i++) print "put key" i, i
+}' > doomed
+timeout 60 "$PROGRAM" compare doomed --summary > out || { echo "doomed: exit code $?"; exit 1; }
+expect_row 'memory needed (pages)' '5,000 1 5,000 1'
