@@ -129,6 +129,6 @@ can lose acknowledged records, or see part of a transaction, with no warning.
 ## The code
 Start at src/pager.stet, where the two switches take effect. Below it are pool.stet (memory),
 log.stet and recovery.stet, shadow.stet, and drive.stet (the files and the kill point). Above it,
-store.stet keeps records in pages, session.stet runs a script, and trial.stet, sizing.stet,
-rehearsal.stet and comparison.stet make the comparison. To read a file without its proofs, run
+store.stet keeps records in pages, session.stet runs a script, and trial.stet, sizing.stet and
+comparison.stet make the comparison. To read a file without its proofs, run
 `stet doc src/pager.stet --code`. NOTES.md has the finer rules.

@@ -35,7 +35,6 @@ pub type Pager {
   shadow: Shadow?,
   transaction: Transaction? = none,
   begun: Int = 0,
-  pages_used: List<page.Number> = [],
   lock: io.Lock,  // This keeps other runs out until the pager is dropped.
 }
   // Shadow pages protect the one policy that needs neither undo nor redo.
@@ -105,9 +104,6 @@ pub fn Pager.open(path: Path, capacity: Capacity) -> Pager {
 pub fn Pager.arm(edit self, kill: Kill) { @drive.arm(kill) }
 
 pub fn Pager.take_events(edit self) -> List<Event> { @drive.take_events() }
-
-// Returns the pages that have been read or changed since the last call, in order.
-pub fn Pager.take_pages_used(edit self) -> List<page.Number> { replace(edit @pages_used, []) }
 
 // Returns the transaction's number.
 pub fn Pager.begin(edit self) -> Int {
@@ -227,7 +223,6 @@ fn Pager.fetch(edit self, number: page.Number) {
   }
 
   @pages_needed = max(@pages_needed, @pinned_besides(number) + 1)
-  if @pages_used.last() != number { @pages_used.push(number) }
   if not @pool.frames.has(number) {
     @make_room(number)
     @pool.add(number, @read_saved(number))

@@ -22,8 +22,7 @@ pub data Step {
   line: Line?,
   events: List<Event>,
   outcome: Outcome,
-  pages_used: List<page.Number>,  // In order, whether or not they were in memory.
-  pages_needed: Int,              // The most pages that have had to be in memory at once, so far.
+  pages_needed: Int,  // The most pages that have had to be in memory at once, so far.
 }
 
 pub data Summary { refusals: List<Refusal> }
@@ -53,13 +52,7 @@ pub fn run<E>(take store: Store, script: Script, report: fn(Step) fails E) -> Su
 }
 
 fn Session.step(edit self, line: Line?, outcome: Outcome) -> Step {
-  Step {
-    line,
-    events: @store.take_events(),
-    outcome,
-    pages_used: @store.take_pages_used(),
-    pages_needed: @store.pages_needed(),
-  }
+  Step { line, events: @store.take_events(), outcome, pages_needed: @store.pages_needed() }
 }
 
 fn Session.run_line(edit self, line: Line) -> Outcome {

@@ -46,11 +46,3 @@ test "the end of a script aborts an open transaction, and leaves nothing to reco
   expect reopened.recovery_steps.is_empty()
   expect reopened.get("a") == "1"
 }
-
-test "a step lists the pages that it used" {
-  folder.create("store", Policy { steals: true, forces: false })
-  source = "begin\nput a {"x".repeat(6000)}\nput b 1\nget a\ndelete c\ncommit"
-  var used = List<List<page.Number>>()
-  _ = run(Store.open("store", each(1, 2)), script.parse(source), step => used.push(step.pages_used))
-  expect used == [[], [0, 1], [1], [0, 1], [], [], []]
-}

@@ -74,8 +74,6 @@ pub fn Store.arm(edit self, kill: Kill) { @pager.arm(kill) }
 
 pub fn Store.take_events(edit self) -> List<Event> { @pager.take_events() }
 
-pub fn Store.take_pages_used(edit self) -> List<page.Number> { @pager.take_pages_used() }
-
 // Returns the transaction's number.
 pub fn Store.begin(edit self) -> Int { @pager.begin() }
 
@@ -146,6 +144,5 @@ pub fn Store.each_record<E>(edit self, f: fn(Str, Str) fails E) {
   for key in @index.committed_keys().sorted() {
     f(key, @get(key) else panic("the index has the key"))
     _ = @take_events()
-    _ = @take_pages_used()
   }
 }
