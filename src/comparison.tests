@@ -7,7 +7,7 @@ fn is_quoted(cell: Str) -> Bool {
 }
 
 test "a line's cell is in quotes just if it's a value" (events: List<Event>, outcome: Outcome) {
-  step = Step { line: none, events, outcome, pages_needed: 0 }
+  step = Step { line: none, events, outcome }
   expect step_cells(step).count(cell => is_quoted(cell.trim_prefix("=> ")))
     == if outcome is :found(_, some(_)) { 1 } else { 0 }
 }

@@ -18,14 +18,13 @@ pub type Outcome =
   | killed
 
 // The step after the script's last line has no `line`.
-pub data Step {
-  line: Line?,
-  events: List<Event>,
-  outcome: Outcome,
-  pages_needed: Int,  // The most pages that have had to be in memory at once, so far.
-}
+pub data Step { line: Line?, events: List<Event>, outcome: Outcome }
 
-pub data Summary { refusals: List<Refusal> }
+pub data Summary {
+  refusals: List<Refusal>,
+  pages_needed: Int,   // The most pages that had to be in memory at once.
+  is_cut_short: Bool,  // A kill at a write struck.
+}
 
 type Phase = idle | open | skipping
 
@@ -43,16 +42,22 @@ pub fn run<E>(take store: Store, script: Script, report: fn(Step) fails E) -> Su
     outcome = session.run_line(line)
     if outcome is :refused(refusal) { refusals.push(refusal) }
     report(session.step(line, outcome))
-    if outcome is :killed { return Summary { refusals } }
+    if outcome is :killed {
+      return session.summary(refusals, is_cut_short: line.statement is not :kill)
+    }
   }
 
   outcome = session.finish()
   report(session.step(none, outcome))
-  Summary { refusals }
+  session.summary(refusals, is_cut_short: false)
 }
 
 fn Session.step(edit self, line: Line?, outcome: Outcome) -> Step {
-  Step { line, events: @store.take_events(), outcome, pages_needed: @store.pages_needed() }
+  Step { line, events: @store.take_events(), outcome }
+}
+
+fn Session.summary(self, take refusals: List<Refusal>, is_cut_short: Bool) -> Summary {
+  Summary { refusals, pages_needed: @store.pages_needed(), is_cut_short }
 }
 
 fn Session.run_line(edit self, line: Line) -> Outcome {

@@ -3,30 +3,20 @@
 import ./folder
 import ./policy { Policy }
 import ./script { Script }
-import ./session { Step }
+import ./session { Summary }
 import ./store { Store }
 
-// `steps` are those of a run with any memory. A further run keeps its store at `scratch`.
-pub fn pages_needed(scratch: Path, policy: Policy, script: Script, steps: [Step]) -> Int {
+// `run` is a run with any memory. A further one keeps its store at `scratch`.
+pub fn pages_needed(scratch: Path, policy: Policy, script: Script, run: Summary) -> Int {
   // The script is run once more at most.
   claim Store.open.calls.size <= 1
 
   // With steal, one page is enough for any script, and a run has used one before it writes.
-  if policy.steals or not steps.any(leaves_lines_out) { return most_pages(steps) }
-  most_pages(run_unlimited(scratch, policy, script.without_kill_at_write()))
-}
+  if policy.steals { return run.pages_needed }
 
-// Whether the step kept later lines from showing what they need. A plain `kill` ends the script.
-fn leaves_lines_out(step: Step) -> Bool {
-  step.outcome is :refused(_)
-    or (step.outcome is :killed and step.line is some(line) and line.statement is not :kill)
-}
-
-fn most_pages(steps: [Step]) -> Int { steps.last()?.pages_needed else 0 }
-
-fn run_unlimited(scratch: Path, policy: Policy, script: Script) -> List<Step> {
+  // Lines that were skipped or never reached haven't shown what they need.
+  if run.refusals.is_empty() and not run.is_cut_short { return run.pages_needed }
   folder.create(scratch, policy)
-  var steps = List<Step>()
-  _ = session.run(Store.open(scratch, Int.max_value()), script, step => steps.push(step))
-  steps
+  unlimited = Store.open(scratch, Int.max_value())
+  session.run(unlimited, script.without_kill_at_write(), _ => {}).pages_needed
 }

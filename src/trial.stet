@@ -29,7 +29,7 @@ pub fn run(scratch: Path, policy: Policy, script: Script, memory: Capacity) -> T
   var recovered = Store.open(path, memory), records = Map<Text, Text>()
   recovered.each_record((key, value) => { records[key] = value })
 
-  pages_needed = sizing.pages_needed("{scratch}/{name}-sizing", policy, script, steps)
+  pages_needed = sizing.pages_needed("{scratch}/{name}-sizing", policy, script, summary)
   Trial {
     policy,
     steps,
