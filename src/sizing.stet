@@ -16,7 +16,9 @@ pub fn pages_needed(scratch: Path, policy: Policy, script: Script, run: Summary)
 
   // Lines that were skipped or never reached haven't shown what they need.
   if run.refusals.is_empty() and not run.is_cut_short { return run.pages_needed }
-  folder.create(scratch, policy)
+
+  // Without steal, force doesn't change which pages are held, and a run is far quicker without it.
+  folder.create(scratch, Policy { steals: false, forces: false })
   unlimited = Store.open(scratch, Int.max_value())
   session.run(unlimited, script.without_kill_at_write(), _ => {}).pages_needed
 }
