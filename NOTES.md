@@ -49,6 +49,8 @@
 - `create` puts the store in the very folder that's named, if that's empty, and a link stays a link.
   It makes a missing folder, which appears whole or not at all, but not the folders above that. It
   refuses a folder that has anything in it, and changes nothing there.
+- `create` syncs the folders on the way to the store, both as it was named (after any `..`) and where
+  it really is, if this user may read them. It doesn't look for a link that only another link names.
 - Of two `create` commands at once on one folder, one at most succeeds.
 - A `create` that's cut short may leave files in a folder that was already there. Unless they're the
   whole store, every command that opens them says that there's no store there.
