@@ -90,6 +90,7 @@ test "a folder that has anything in it is refused, and nothing there changes" {
 }
 
 test "a create that's cut short leaves the whole store, or none" {
+  set_time_limit(120s)
   (policy, was_there, is_power_cut) = (each(all_policies), each(false, true), each(false, true))
   seed = each(0..3)
   Disk.garbles_torn_writes = true
