@@ -1,6 +1,9 @@
 # Notes
 
 ## Rules that must always hold
+Rules 1 and 2 are about full recovery. `compare --without` and `sweep` break them on purpose, in
+stores of their own.
+
 1. Once I'm told that a transaction committed, it is still there after any crash, even a crash
    during recovery.
 2. I never see part of a transaction. One that was aborted, refused or cut short leaves no trace.
@@ -16,6 +19,11 @@
 8. The two no-steal policies always need the same memory.
 9. Once `create` has succeeded, the store is there under the name that I gave, even after a power
    cut. A half-made store never opens, and `create` never harms a file that was there before.
+10. A store that I keep always gets its full recovery.
+11. Leaving out undo never harms a policy that doesn't steal, and leaving out redo never harms one
+    that forces.
+12. Every outcome is judged from the records in real files, and a sweep's row agrees with
+    `compare --without` for a script killed at that point.
 
 ## Other rules
 - Transactions run one at a time.
@@ -39,6 +47,15 @@
   write weren't there, whatever `--memory` says. A plain `kill` still ends the script. It's 0 if the
   script uses no page. Finding it takes a policy one more run at most, with no limit on memory.
 - A comparison shows values in quotes, and cuts keys, values and lines at 24 columns, with a `…`.
+- An outcome goes by the records alone. So a recovery that leaves out a part is `safe` if the records
+  happen to be right, and `lost` if they happen to be those of an earlier commit.
+- `--without` changes only the steps `unfinished: undo` and `committed: redo`. A transaction that
+  needs neither is still shown as `keep` or `ignore`.
+- A sweep's `keeps` counts an acknowledged transaction even if it changed nothing.
+- A sweep's writes are those that `kill after write N` counts, so syncing or emptying a file isn't one.
+  Its refusals include any that come before the line that it counts from.
+- A sweep's stores are never synced, since they're thrown away and no kill point is a power cut. It
+  removes them after Ctrl-C too, but can't after SIGKILL.
 - A data page is always written as 4,096 bytes. The log leaves out a page's padding.
 - The work that all policies do alike isn't shown or counted: syncing the files and reading every page
   to build the index when a store is opened, and setting the flag in the file `syncing`. The first
