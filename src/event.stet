@@ -18,7 +18,9 @@ pub type Write = page(number: page.Number, reason: Reason) | log(Entry) | page_t
 pub table Verdict | description: Str {
   keep            | "committed: keep"
   redo            | "committed: redo"
+  no_redo         | "committed: no redo"
   undo            | "unfinished: undo"
+  no_undo         | "unfinished: no undo"
   ignore          | "unfinished: ignore"
   aborted         | "aborted: ignore"
 }

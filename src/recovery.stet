@@ -7,6 +7,17 @@ import ./log_entry { Entry, Kind }
 import ./page
 import ./policy { Policy }
 
+// What a recovery can be told to leave out, to show what goes wrong without it.
+pub table Omission | description: Str {
+  undo             | "undo"
+  redo             | "redo"
+  both             | "undo and redo"
+}
+
+fn does_undo(without: Omission?) -> Bool { without is none | some(:redo) }
+
+fn does_redo(without: Omission?) -> Bool { without is none | some(:undo) }
+
 spec fn has_record(entries: [Located], transaction: Int, kind: Kind) -> Bool {
   any located in entries {
     located.entry.transaction == transaction and located.entry.kind == kind
@@ -57,18 +68,22 @@ fn records_to_undo(entries: [Located]) -> List<Located> {
   })
 }
 
-pub fn recover(edit drive: Drive, policy: Policy) {
-  // The log is only emptied once all the pages that it calls for have been put back.
+pub fn recover(edit drive: Drive, policy: Policy, without: Omission? = none) {
+  // The log is only emptied once all the pages that it calls for have been put back. Leaving out
+  // redo is an excuse only if the policy doesn't force, and leaving out undo only if it steals.
   claim before log.empty(_) {
     last log.scan returned contents
-      and has_restored(records_to_redo(contents.entries), :redo)
-      and has_restored(records_to_undo(contents.entries), :undo)
+      and (has_restored(records_to_redo(contents.entries), :redo)
+        or (without is some(:redo | :both) and not policy.forces))
+      and (has_restored(records_to_undo(contents.entries), :undo)
+        or (without is some(:undo | :both) and policy.steals))
   }
 
-  // No other page is put back, such as an aborted transaction's.
+  // No other page is put back, such as an aborted transaction's, or one that's to be left out.
   claim before restore(_, given, _) {
     last log.scan returned contents
-      and (given == records_to_redo(contents.entries) or given == records_to_undo(contents.entries))
+      and ((given == records_to_redo(contents.entries) and without is not some(:redo | :both))
+        or (given == records_to_undo(contents.entries) and without is not some(:undo | :both)))
   }
 
   claim before restore(_, _, _) { log.empty never called }
@@ -78,7 +93,7 @@ pub fn recover(edit drive: Drive, policy: Policy) {
   contents = log.scan(drive)
   drive.note(:scanned_log(contents.entries.size))
   if contents.torn_bytes > 0 { drive.note(:ignored_torn_record) }
-  note_verdicts(edit drive, contents.entries, policy)
+  note_verdicts(edit drive, contents.entries, policy, without)
 
   to_redo = records_to_redo(contents.entries)
   to_undo = records_to_undo(contents.entries)
@@ -90,8 +105,8 @@ pub fn recover(edit drive: Drive, policy: Policy) {
     fail Damaged { problem: "its log was written under another policy" }
   }
 
-  restore(edit drive, to_redo, :redo)
-  restore(edit drive, to_undo, :undo)
+  if does_redo(without) { restore(edit drive, to_redo, :redo) }
+  if does_undo(without) { restore(edit drive, to_undo, :undo) }
   drive.sync_changes(:data)
   log.empty(edit drive)
 }
@@ -135,14 +150,16 @@ fn restore(edit drive: Drive, records: [Located], reason: Reason) {
 }
 
 // Says what the log shows of each transaction, and what the policy has to do about it.
-fn note_verdicts(edit drive: Drive, entries: [Located], policy: Policy) {
+fn note_verdicts(edit drive: Drive, entries: [Located], policy: Policy, without: Omission?) {
   var last_kinds = Map<Int, Kind>()
   for located in entries { last_kinds[located.entry.transaction] = located.entry.kind }
   for transaction, kind in last_kinds {
     drive.note(:judged(transaction, match kind {
-      :commit => if policy.forces { :keep } else { :redo }
+      :commit if policy.forces => :keep
+      :commit => if does_redo(without) { :redo } else { :no_redo }
       :abort => :aborted
-      :old_page(_) | :new_page(_) => if policy.steals { :undo } else { :ignore }
+      :old_page(_) | :new_page(_) if not policy.steals => :ignore
+      :old_page(_) | :new_page(_) => if does_undo(without) { :undo } else { :no_undo }
     }))
   }
 }

@@ -3,7 +3,7 @@ import system { FakeDisk }
 with Fs, Disk, FileInfo, FileControl = FakeDisk.new()
 
 // Logs each record with an image of one byte, recovers, and returns the drive.
-fn recovered(policy: Policy, records: [(Int, Kind, u8)]) -> Drive {
+fn recovered(policy: Policy, records: [(Int, Kind, u8)], without: Omission? = none) -> Drive {
   Fs.files["store/data"] = []
   Fs.files["store/log"] = []
   var drive = Drive.open("store", [:data, :log])
@@ -12,7 +12,7 @@ fn recovered(policy: Policy, records: [(Int, Kind, u8)]) -> Drive {
   }
 
   _ = drive.take_events()
-  recover(edit drive, policy)
+  recover(edit drive, policy, without)
   drive
 }
 
@@ -61,6 +61,37 @@ test "a full log doesn't undo an aborted transaction over a later commit" {
   ])
   expect drive.read_page(0, 0) == [12]
   expect drive.read_page(1, 1) == [20]
+}
+
+const needing_both: List<(Int, Kind, u8)> = [
+  (1, :old_page(0), 10),
+  (1, :new_page(0), 11),
+  (1, :commit, 0),
+  (2, :old_page(1), 20),
+]
+
+test "a part that's left out is named, and its pages aren't written" {
+  without = each(Omission.all)
+  var drive = recovered(Policy { steals: true, forces: false }, needing_both, without)
+  middle: List<Text> = match without {
+    :undo => ["T1 committed: redo", "T2 unfinished: no undo", "write page 0 (redo)", "sync data"]
+    :redo => ["T1 committed: no redo", "T2 unfinished: undo", "write page 1 (undo)", "sync data"]
+    :both => ["T1 committed: no redo", "T2 unfinished: no undo"]
+  }
+
+  expect steps(edit drive) == ["scan 4 log records"] + middle + ["empty log", "sync log"]
+  expect (drive.read_page(0, 0) == [11]) == (without is :undo)
+  expect (drive.read_page(1, 1) == [20]) == (without is :redo)
+}
+
+test "leaving out a part that the policy lacks changes no step" {
+  switch = each(false, true)
+  policy = Policy { steals: switch, forces: switch }
+  kind: Kind = if switch { :old_page(0) } else { :new_page(0) }
+  records: List<(Int, Kind, u8)> = [(1, kind, 10), (1, :commit, 0), (2, kind, 20)]
+  var full = recovered(policy, records)
+  var lacking = recovered(policy, records, if switch { :redo } else { :undo })
+  expect steps(edit lacking) == steps(edit full)
 }
 
 test "an empty log needs no steps" {
