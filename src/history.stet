@@ -1,0 +1,77 @@
+// What a run was told had committed, and how the records that a recovery left compare with that.
+import ./script { Line }
+import ./session { Step }
+
+pub type Records = Map<Text, Text>
+
+pub type Outcome =
+  | unreadable
+  | safe(keeps: Int?)  // The records are as that transaction left them, or as they were at first.
+  | lost
+  | partial
+
+pub fn Outcome.word(self) -> Str {
+  match self {
+    :unreadable => "unreadable"
+    :safe(_) => "safe"
+    :lost => "lost"
+    :partial => "partial"
+  }
+}
+
+// A deletion has no value.
+data Change { key: Text, value: Text? }
+
+// `end` is how many changes had been made by then.
+data Commit { transaction: Int, end: Size }
+
+// This keeps changes, since the records after each commit would take far more memory.
+pub type History {
+  changes: List<Change> = [],  // The acknowledged ones, and then the open transaction's.
+  commits: List<Commit> = [],
+  begun: Int = 0,
+}
+
+pub fn History.new() -> History { History {} }
+
+fn History.acknowledged_end(self) -> Size { @commits.last()?.end else 0 }
+
+pub fn History.follow(edit self, step: Step) {
+  match step.outcome {
+    :done => match step.line?.statement {
+      some(:begin) => @begun += 1
+      some(:put(key, value)) => @changes.push(Change { key, value })
+      some(:delete(key)) => @changes.push(Change { key, value: none })
+      else => {}
+    }
+    :committed(transaction) => @commits.push(Commit { transaction, end: @changes.size })
+    :aborted(_) | :refused(_) => @changes.truncate(@acknowledged_end())
+    :found(_, _) | :skipped | :killed => {}
+  }
+}
+
+// Judges the records that were found after a kill in that line. A damaged store has none.
+pub fn History.judge(self, found: Records?, killed_in: Line?) -> Outcome {
+  records = found else return :unreadable
+  is_match = matches_after_each(@changes, records)
+  if is_match[@acknowledged_end()] { return :safe(@commits.last()?.transaction) }
+  if killed_in?.statement is some(:commit) and is_match[@changes.size] { return :safe(@begun) }
+  if is_match[0] or @commits.any(commit => is_match[commit.end]) { :lost } else { :partial }
+}
+
+// For each n from 0, whether the first n changes leave just those records.
+fn matches_after_each(changes: [Change], records: Records) -> List<Bool> {
+  var wrong_keys = Set.of(records.keys())
+  var is_match: List<Bool> = [wrong_keys.is_empty()]
+  for change in changes {
+    if records.get(change.key) == change.value {
+      wrong_keys.swap_remove(change.key)
+    } else {
+      wrong_keys.add(change.key)
+    }
+
+    is_match.push(wrong_keys.is_empty())
+  }
+
+  is_match
+}
