@@ -1,6 +1,7 @@
 // Lays out the four policies' trials side by side.
 import unicode
 import ./event { Event }
+import ./recovery { Omission }
 import ./session { Step }
 import ./trial { Measure, Trial }
 
@@ -81,27 +82,33 @@ fn Table.add_recovery(edit self, is_summary: Bool) {
   }
 
   @add_count("pages repaired", trial => trial.recovery_cost(:pages_written))
-  @add_count("records afterwards", trial => trial.records.size)
+  @add("records afterwards", trial => [trial.records?.size.with_commas() else "?"])
 }
 
 fn Table.add_records(edit self) {
-  keys = Set.of(@trials.flat_map(trial => trial.records.keys())).keys().sorted()
+  keys = Set.of(@trials.flat_map(trial => trial.records?.keys() else [])).keys().sorted()
   if keys.is_empty() { return }
   @add_heading("RECORDS AFTERWARDS")
-  for key in keys {
-    @add(shorten(key), trial => [trial.records.get(key).map(value => quote(value)) else "(absent)"])
-  }
+  for key in keys { @add(shorten(key), trial => [record_cell(trial, key)]) }
+}
+
+fn record_cell(trial: Trial, key: Str) -> Text {
+  records = trial.records else return "?"
+  records.get(key).map(value => quote(value)) else "(absent)"
 }
 
 // A summary leaves out each line's writes, the steps of recovery and the records.
-pub fn render(trials: [Trial], memory: Int, is_summary: Bool) -> Text {
+pub fn render(trials: [Trial], memory: Int, without: Omission?, is_summary: Bool) -> Text {
   var table = Table { trials }
   if not is_summary { table.add_script() }
   table.add_costs()
   table.add_recovery(is_summary)
+  if without is not none { table.add("outcome", trial => [trial.outcome().word()]) }
   if not is_summary { table.add_records() }
 
-  var text = "Each policy has {memory.with_noun("page", "pages")} of memory.\n\n"
+  var text = "Each policy has {memory.with_noun("page", "pages")} of memory.\n"
+  if without is some(omission) { text.add("Recovery leaves out {omission.description}.\n") }
+  text.add("\n")
   text.add(unicode.format_table(table.rows, []))
   if trials.any(trial => not trial.refusals.is_empty()) { text.add("\nREFUSALS\n") }
   for trial in trials {

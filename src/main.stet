@@ -10,7 +10,7 @@ import ./log
 import ./pager { Pager, Refused }
 import ./policy { Policy, all_policies }
 import ./pool { Capacity }
-import ./recovery
+import ./recovery { Omission }
 import ./report
 import ./script { Mistake, Script }
 import ./session
@@ -38,6 +38,7 @@ const default_memory = 2
 data CompareOptions {
   memory: Capacity = default_memory,  // how many pages fit in memory
   summary: Bool,                      // print only the totals
+  without: Omission?,                 // leave this part out of each recovery
 }
 
 data RunOptions {
@@ -47,7 +48,7 @@ data RunOptions {
 
 Command is cli.Cli
 Switches is cli.Cli { steal as "--steal", force as "--force" }
-CompareOptions is cli.Cli { memory as "-m --memory PAGES" }
+CompareOptions is cli.Cli { memory as "-m --memory PAGES", without as "--without" }
 RunOptions is cli.Cli { memory as "-m --memory PAGES" }
 
 // A store's files change only through its drive, which records each change and is only asked by the
@@ -98,10 +99,10 @@ fn read_script(path: Path?) -> Script {
 
 fn compare(script: Script, options: CompareOptions) {
   trials = io.with_temp_folder(scratch => {
-    all_policies.map(policy => trial.run(scratch, policy, script, options.memory))
+    all_policies.map(policy => trial.run(scratch, policy, script, options.memory, options.without))
   })
 
-  io.write_stdout(comparison.render(trials, options.memory, options.summary))
+  io.write_stdout(comparison.render(trials, options.memory, options.without, options.summary))
 }
 
 fn run_script(path: Path, script: Script, options: RunOptions) -> u8 {

@@ -11,7 +11,7 @@ import ./log_entry { Entry }
 import ./page
 import ./policy { Policy }
 import ./pool { Capacity, Pool }
-import ./recovery { has_copied }
+import ./recovery { Omission, has_copied }
 import ./shadow { Shadow }
 
 // There was no room for page `wanted`, since the policy couldn't release any of the pages `held`.
@@ -79,8 +79,8 @@ spec fn has_logged(transaction: Int, number: page.Number, image: page.Image) -> 
   }
 }
 
-// Opens the store and recovers it.
-pub fn Pager.open(path: Path, capacity: Capacity) -> Pager {
+// Opens the store and recovers it. Shadow pages have nothing that could be left out.
+pub fn Pager.open(path: Path, capacity: Capacity, without: Omission? = none) -> Pager {
   claim if succeeds { result.pool.capacity == capacity }
 
   var opened = folder.open(path)
@@ -88,7 +88,7 @@ pub fn Pager.open(path: Path, capacity: Capacity) -> Pager {
   shadow_pages: Shadow? = if policy.protection() is :shadow_pages {
     shadow.recover(edit opened.drive)
   } else {
-    recovery.recover(edit opened.drive, policy)
+    recovery.recover(edit opened.drive, policy, without)
     none
   }
 

@@ -14,8 +14,10 @@ import ./slots { Piece, Record }
 pub type Store { pub readonly recovery_steps: List<Event>, pager: Pager, index: Index }
 
 // Opens the store and recovers it. Its pool starts empty, and holds up to `memory` pages.
-pub fn Store.open(path: Path, memory: Capacity) -> Store {
-  var pager = Pager.open(path, memory)
+pub fn Store.open(path: Path, memory: Capacity) -> Store { Store.on(Pager.open(path, memory)) }
+
+// Finds the records in a pager that has just been opened.
+pub fn Store.on(take pager: Pager) -> Store {
   recovery_steps = pager.take_events()
   index = build_index(edit pager)
   Store { recovery_steps, pager, index }

@@ -1,8 +1,11 @@
 // One policy's turn in a comparison: a new store, the script, a recovery and what was left.
+import ./aftermath
 import ./event { Event }
 import ./folder
+import ./history { History, Outcome, Records }
 import ./policy { Policy }
 import ./pool { Capacity }
+import ./recovery { Omission }
 import ./script { Script }
 import ./session { Refusal, Step }
 import ./sizing
@@ -15,19 +18,23 @@ pub data Trial {
   // The least memory with which nothing is refused, if no kill at a write comes.
   pages_needed: Int,
   recovery_steps: List<Event>,
-  records: Map<Text, Text>,
+  records: Records?,  // There are none if the store is unreadable.
 }
 
 // Makes its stores in the folder `scratch`.
-pub fn run(scratch: Path, policy: Policy, script: Script, memory: Capacity) -> Trial {
+pub fn run(
+  scratch: Path,
+  policy: Policy,
+  script: Script,
+  memory: Capacity,
+  without: Omission? = none,
+) -> Trial {
   name = policy.protection().name
   path: Path = "{scratch}/{name}"
   folder.create(path, policy)
   var steps = List<Step>()
   summary = session.run(Store.open(path, memory), script, step => steps.push(step))
-
-  var recovered = Store.open(path, memory), records = Map<Text, Text>()
-  recovered.each_record((key, value) => { records[key] = value })
+  recovered = aftermath.recover(path, memory, without)
 
   pages_needed = sizing.pages_needed("{scratch}/{name}-sizing", policy, script, summary)
   Trial {
@@ -35,9 +42,15 @@ pub fn run(scratch: Path, policy: Policy, script: Script, memory: Capacity) -> T
     steps,
     refusals: summary.refusals,
     pages_needed,
-    recovery_steps: recovered.recovery_steps,
-    records,
+    recovery_steps: recovered.steps,
+    records: recovered.records,
   }
+}
+
+pub fn Trial.outcome(self) -> Outcome {
+  var history = History.new()
+  for step in @steps { history.follow(step) }
+  history.judge(@records, killed_in: @steps.last()?.line)
 }
 
 pub table Measure | label: Str {

@@ -35,7 +35,7 @@ test "the memory needed is the least with which nothing is refused" {
   trial = try_script(policy, twelve_records(), memory)
   expect trial.pages_needed == if policy.steals { 1 } else { 3 }
   expect trial.refusals.is_empty() == (memory >= trial.pages_needed)
-  expect trial.records.size == if trial.refusals.is_empty() { 12 } else { 0 }
+  expect trial.records?.size == if trial.refusals.is_empty() { 12 } else { 0 }
 }
 
 // A transaction that gives each of the one-letter keys the value 1.
