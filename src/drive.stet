@@ -9,6 +9,14 @@ pub type WriteCount = Int where it >= 1
 // A kill at a later write, counted from 1. If it `tears`, only half of that write is made.
 pub data Kill { write: WriteCount, tears: Bool }
 
+// The part of a write that's made if a kill tears it.
+pub fn torn_part(bytes: [u8]) -> [u8] { bytes[..bytes.size / 2] }
+
+// All that it takes to make a change again, in a copy of the files.
+pub type Change =
+  | write(file: StoreFile, at: Size, bytes: List<u8>, write: Write)
+  | empty(file: StoreFile)
+
 // The kill point was reached. As after a real kill, nothing more may be done with the store.
 pub data Killed {}
 
@@ -26,6 +34,7 @@ pub type Drive {
   flag: io.File,
   handles: Map<StoreFile, Handle> = Map(),
   events: List<Event> = [],
+  changes: List<Change>? = none,  // These are only kept if they were asked for.
   kill: Kill? = none,
 }
   // Only `empty` takes anything away.
@@ -107,7 +116,7 @@ pub fn Drive.write(edit self, name: StoreFile, at: Size, bytes: [u8], write: Wri
   }
 
   if @kill is some(kill) and kill.write == 1 and kill.tears {
-    half = bytes[..bytes.size / 2]
+    half = torn_part(bytes)
     @handle(name).write(at, half)
     @note(:tore(write, half.size))
     fail Killed {}
@@ -115,6 +124,7 @@ pub fn Drive.write(edit self, name: StoreFile, at: Size, bytes: [u8], write: Wri
 
   @handle(name).write(at, bytes)
   @note(:wrote(write, bytes.size))
+  if edit @changes is some(changes) { changes.push(:write(name, at, bytes, write)) }
   if edit @kill is some(kill) {
     if kill.write == 1 { fail Killed {} }
     kill.write -= 1
@@ -158,6 +168,7 @@ pub fn Drive.empty(edit self, name: StoreFile) {
   handle.file.resize(0)
   (handle.size, handle.synced_size, handle.has_changes) = (0, 0, true)
   @note(:emptied(name))
+  if edit @changes is some(changes) { changes.push(:empty(name)) }
 }
 
 // A page's `place` is its position in the data file. Only shadow paging moves pages, and otherwise
@@ -199,3 +210,10 @@ pub fn Drive.note(edit self, event: Event) { @events.push(event) }
 
 // Returns what has happened since the last call.
 pub fn Drive.take_events(edit self) -> List<Event> { replace(edit @events, []) }
+
+// From now on, each change that's made in full is kept for `take_changes`.
+pub fn Drive.keep_changes(edit self) { @changes = [] }
+
+pub fn Drive.take_changes(edit self) -> List<Change> {
+  if edit @changes is some(changes) { replace(edit changes, []) } else { [] }
+}

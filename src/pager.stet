@@ -3,7 +3,7 @@
 //
 // After any failure but `Refused`, drop the pager. Opening the store again recovers it.
 import io
-import ./drive { Drive, Kill }
+import ./drive { Change, Drive, Kill }
 import ./event { Event }
 import ./folder
 import ./log
@@ -104,6 +104,10 @@ pub fn Pager.open(path: Path, capacity: Capacity, without: Omission? = none) -> 
 pub fn Pager.arm(edit self, kill: Kill) { @drive.arm(kill) }
 
 pub fn Pager.take_events(edit self) -> List<Event> { @drive.take_events() }
+
+pub fn Pager.keep_changes(edit self) { @drive.keep_changes() }
+
+pub fn Pager.take_changes(edit self) -> List<Change> { @drive.take_changes() }
 
 // Returns the transaction's number.
 pub fn Pager.begin(edit self) -> Int {

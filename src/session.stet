@@ -1,5 +1,5 @@
 // Runs a script on a store, and says what each line did.
-import ./drive { Killed }
+import ./drive { Change, Killed }
 import ./event { Event }
 import ./page
 import ./pager { Refused }
@@ -17,8 +17,9 @@ pub type Outcome =
   | skipped  // The line belongs to a transaction that was refused.
   | killed
 
-// The step after the script's last line has no `line`.
-pub data Step { line: Line?, events: List<Event>, outcome: Outcome }
+// The step after the script's last line has no `line`. There are only `changes` if the store keeps
+// them.
+pub data Step { line: Line?, events: List<Event>, changes: List<Change> = [], outcome: Outcome }
 
 pub data Summary {
   refusals: List<Refusal>,
@@ -53,7 +54,7 @@ pub fn run<E>(take store: Store, script: Script, report: fn(Step) fails E) -> Su
 }
 
 fn Session.step(edit self, line: Line?, outcome: Outcome) -> Step {
-  Step { line, events: @store.take_events(), outcome }
+  Step { line, events: @store.take_events(), changes: @store.take_changes(), outcome }
 }
 
 fn Session.summary(self, take refusals: List<Refusal>, is_cut_short: Bool) -> Summary {

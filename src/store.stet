@@ -2,7 +2,7 @@
 //
 // After any failure but `Refused`, drop the store. Opening it again recovers it.
 import bytes
-import ./drive { Damaged, Kill }
+import ./drive { Change, Damaged, Kill }
 import ./event { Event }
 import ./index { Index }
 import ./page
@@ -75,6 +75,10 @@ pub fn Store.pages_needed(self) -> Int { @pager.pages_needed }
 pub fn Store.arm(edit self, kill: Kill) { @pager.arm(kill) }
 
 pub fn Store.take_events(edit self) -> List<Event> { @pager.take_events() }
+
+pub fn Store.keep_changes(edit self) { @pager.keep_changes() }
+
+pub fn Store.take_changes(edit self) -> List<Change> { @pager.take_changes() }
 
 // Returns the transaction's number.
 pub fn Store.begin(edit self) -> Int { @pager.begin() }
