@@ -21,6 +21,20 @@ pub fn Script.without_kill_at_write(self) -> Script {
   Script { lines: @lines.filter(line => line.statement is not :kill_later(_)) }
 }
 
+pub fn Script.line_of_kill_at_write(self) -> Int? {
+  @lines.first_where(line => line.statement is :kill_later(_))?.number
+}
+
+// The script with a plain kill, which comes after its last line unless it has one already.
+pub fn Script.killed_at_end(self) -> Script {
+  var lines = @without_kill_at_write().lines
+  if not lines.any(line => line.statement is :kill) {
+    lines.push(Line { number: (@lines.last()?.number else 0) + 1, text: "kill", statement: :kill })
+  }
+
+  Script { lines }
+}
+
 pub table Problem | message: Str {
   not_utf8        | "this isn't UTF-8"
   unknown         | "expected begin, put, get, delete, commit, abort, checkpoint or kill"

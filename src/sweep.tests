@@ -1,0 +1,75 @@
+import io
+import sim
+import system { FakeDisk }
+import unix { FakeProcess }
+import ./policy { all_policies }
+import ./trial { Trial }
+import ./workload { Memory, Workload, lines_of }
+
+with Fs, Disk, FileInfo, FileControl = FakeDisk.new(), Process = FakeProcess.new()
+
+fn empty_scratch() -> Path {
+  io.remove_tree("scratch")
+  io.make_folders("scratch")
+  "scratch"
+}
+
+fn swept(policy: Policy, lines: [Text], memory: Capacity) -> Sweep {
+  run(empty_scratch(), policy, script.parse(lines.join("\n")), memory)
+}
+
+fn compared(policy: Policy, lines: [Text], memory: Capacity, without: Omission?) -> Trial {
+  trial.run(empty_scratch(), policy, script.parse(lines.join("\n")), memory, without)
+}
+
+test "each row agrees with a comparison of the script killed at that point" (
+  workload: Workload,
+  memory: Memory,
+) {
+  set_time_limit(120s)
+  policy = each(all_policies)
+  var lines = lines_of(workload)
+  lines.truncate(lines.size - Sim.below(3))
+  at = Sim.below(lines.size + 1)
+  lines.insert(at, sim.one_of(["kill after write 1", "kill during write 7"]))
+  found = swept(policy, lines, memory)
+  for index, row in found.rows {
+    // The last row's write is one that never comes.
+    kill = Kill { write: index / 2 + 1, tears: index % 2 == 0 }
+    lines[at] = "kill {if kill.tears { "during" } else { "after" }} write {kill.write}"
+    expect row.without_undo == compared(policy, lines, memory, :undo).outcome()
+    expect row.without_redo == compared(policy, lines, memory, :redo).outcome()
+    full = compared(policy, lines, memory, none)
+    expect row.full == full.outcome()
+
+    last = full.steps.last() else panic("a run has a step")
+    if last.line is some(line) {
+      (some(:wrote(write, _)) | some(:tore(write, _))) = last.events.last() else panic("no write")
+      expect row.point == :write(kill, line.number, write)
+    } else {
+      expect row.point == :end and found.refusals == full.refusals
+    }
+  }
+
+  expect found.rows.last()?.point == :end
+}
+
+test "no policy is harmed by full recovery, or by leaving out a part that it doesn't need" (
+  workload: Workload,
+  memory: Memory,
+) {
+  set_time_limit(120s)
+  policy = each(all_policies)
+  for row in swept(policy, lines_of(workload), memory).rows {
+    expect row.full is :safe(_)
+    if not policy.steals { expect row.without_undo == row.full }
+    if policy.forces { expect row.without_redo == row.full }
+  }
+}
+
+test "a script with no writes has only its end" {
+  source: Text = each("", "kill\nbegin\nput a 1\ncommit", "kill after write 1\nget a")
+  expect swept(each(all_policies), [source], 1).rows == [
+    Row { point: :end, full: :safe(none), without_undo: :safe(none), without_redo: :safe(none) },
+  ]
+}
