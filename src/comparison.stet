@@ -1,8 +1,9 @@
 // Lays out the four policies' trials side by side.
 import unicode
 import ./event { Event }
+import ./policy { Policy }
 import ./recovery { Omission }
-import ./session { Step }
+import ./session { Refusal, Step }
 import ./trial { Measure, Trial }
 
 // A student's own text is cut to this width, so that one long value doesn't push the columns apart.
@@ -27,7 +28,18 @@ fn Table.add_count(edit self, label: Str, count: fn(Trial) -> Int) {
 
 fn Table.add_heading(edit self, title: Str) {
   if not @rows.is_empty() { @rows.push([]) }
-  @add(title, trial => [trial.policy.protection().title.upper_ascii(), trial.policy.switches()])
+  @rows.append(heading(title, @trials.map(trial => trial.policy)))
+}
+
+// The two rows that name a column for each policy.
+pub fn heading(title: Str, policies: [Policy]) -> List<List<Text>> {
+  var names: List<Text> = [title], switches: List<Text> = [""]
+  for policy in policies {
+    names.push(policy.protection().title.upper_ascii())
+    switches.push(policy.switches())
+  }
+
+  [names, switches]
 }
 
 fn shorten(text: Str) -> Text { unicode.truncate(text, text_width) }
@@ -106,16 +118,25 @@ pub fn render(trials: [Trial], memory: Int, without: Omission?, is_summary: Bool
   if without is not none { table.add("outcome", trial => [trial.outcome().word()]) }
   if not is_summary { table.add_records() }
 
-  var text = "Each policy has {memory.with_noun("page", "pages")} of memory.\n"
+  var text = memory_line(memory)
   if without is some(omission) { text.add("Recovery leaves out {omission.description}.\n") }
   text.add("\n")
   text.add(unicode.format_table(table.rows, []))
-  if trials.any(trial => not trial.refusals.is_empty()) { text.add("\nREFUSALS\n") }
-  for trial in trials {
-    for refusal in trial.refusals {
-      text.add("{trial.policy.protection().title}: {refusal.explain()}\n")
+  text + refusals(trials.map(trial => (trial.policy, trial.refusals)))
+}
+
+pub fn memory_line(memory: Int) -> Text {
+  "Each policy has {memory.with_noun("page", "pages")} of memory.\n"
+}
+
+// This is empty if nothing was refused.
+pub fn refusals(by_policy: [(Policy, List<Refusal>)]) -> Text {
+  var text = ""
+  for (policy, refused) in by_policy {
+    for refusal in refused {
+      text.add("{policy.protection().title}: {refusal.explain()}\n")
     }
   }
 
-  text
+  if text.is_empty() { "" } else { "\nREFUSALS\n{text}" }
 }

@@ -11,16 +11,20 @@ import ./pager { Pager, Refused }
 import ./policy { Policy, all_policies }
 import ./pool { Capacity }
 import ./recovery { Omission }
+import ./replica { Replica }
 import ./report
 import ./script { Mistake, Script }
 import ./session
 import ./shadow { Shadow }
 import ./store { Store }
+import ./sweep
+import ./sweep_report
 import ./trial
 
 // Runs transactions under four page-writing policies, and compares what they cost.
 type Command =
   | compare(script: cli.FileOrDash, CompareOptions)  // run a script under all four policies
+  | sweep(script: cli.FileOrDash, SweepOptions)  // try every kill point under all four policies
   | create(store: cli.File, Switches)  // make an empty store with one policy
   | run(store: cli.File, script: cli.FileOrDash, RunOptions)  // run a script on a store
   | recover(store: cli.File)  // recover a store, and print the steps
@@ -41,6 +45,11 @@ data CompareOptions {
   without: Omission?,                 // leave this part out of each recovery
 }
 
+data SweepOptions {
+  memory: Capacity = default_memory,  // how many pages fit in memory
+  summary: Bool,                      // print only the totals
+}
+
 data RunOptions {
   memory: Capacity = default_memory,  // how many pages fit in memory
   trace: Bool,                        // print every read, write and sync
@@ -49,10 +58,11 @@ data RunOptions {
 Command is cli.Cli
 Switches is cli.Cli { steal as "--steal", force as "--force" }
 CompareOptions is cli.Cli { memory as "-m --memory PAGES", without as "--without" }
+SweepOptions is cli.Cli { memory as "-m --memory PAGES" }
 RunOptions is cli.Cli { memory as "-m --memory PAGES" }
 
 // A store's files change only through its drive, which records each change and is only asked by the
-// functions that keep the order of writes.
+// functions that keep the order of writes. The exception is the copy that a sweep recovers.
 claim never uses files except [
   files.read,
   io.with_temp_folder,
@@ -63,7 +73,10 @@ claim never uses files except [
   Drive.write,
   Drive.sync,
   Drive.empty,
+  Replica.save,
 ]
+
+claim never uses Replica.save except [sweep.run]
 
 claim never uses Drive.write except [Drive.write_page, log.append, Shadow.commit]
 
@@ -105,6 +118,14 @@ fn compare(script: Script, options: CompareOptions) {
   io.write_stdout(comparison.render(trials, options.memory, options.without, options.summary))
 }
 
+fn sweep_script(script: Script, options: SweepOptions) {
+  sweeps = io.with_temp_folder(scratch => {
+    all_policies.map(policy => sweep.run(scratch, policy, script, options.memory))
+  })
+
+  io.write_stdout(sweep_report.render(sweeps, options.memory, options.summary))
+}
+
 fn run_script(path: Path, script: Script, options: RunOptions) -> u8 {
   opened = Store.open(path, options.memory)
   if options.trace {
@@ -123,6 +144,7 @@ fn run_script(path: Path, script: Script, options: RunOptions) -> u8 {
 fn perform(command: Command) -> u8 {
   match command {
     :compare(source, options) => compare(read_script(source.path()), options)
+    :sweep(source, options) => sweep_script(read_script(source.path()), options)
     :create(path, switches) => {
       policy = Policy { steals: switches.steal is :yes, forces: switches.force is :yes }
       folder.create(path.path(), policy)
