@@ -1,5 +1,6 @@
 // The command line. README.md describes the commands and the script.
 import cli
+import cores
 import error
 import io
 import system
@@ -120,7 +121,7 @@ fn compare(script: Script, options: CompareOptions) {
 
 fn sweep_script(script: Script, options: SweepOptions) {
   sweeps = io.with_temp_folder(scratch => {
-    all_policies.map(policy => sweep.run(scratch, policy, script, options.memory))
+    cores.map(all_policies, policy => sweep.run(scratch, policy, script, options.memory))
   })
 
   io.write_stdout(sweep_report.render(sweeps, options.memory, options.summary))

@@ -12,6 +12,7 @@ import ./replica { Replica }
 import ./script { Line, Script }
 import ./session { Refusal, Step }
 import ./store { Store }
+import ./unsynced { Unsynced }
 
 pub type Point = write(kill: Kill, line: Int, write: Write) | end
 
@@ -42,11 +43,14 @@ pub fn run(scratch: Path, policy: Policy, script: Script, memory: Capacity) -> S
     replica: Replica.of(running, policy),
   }
 
-  var opened = Store.open(running, memory)
-  opened.keep_changes()
-  summary = session.run(opened, script.killed_at_end(), step => sweeper.follow(step))
-  sweeper.add_row(:end, killed_in: none)
-  Sweep { policy, rows: take sweeper.rows, refusals: summary.refusals }
+  // allow(bypassed-provider): Only syncs are left out, and every other call is meant to be real.
+  with Disk = Unsynced {} {
+    var opened = Store.open(running, memory)
+    opened.keep_changes()
+    summary = session.run(opened, script.killed_at_end(), step => sweeper.follow(step))
+    sweeper.add_row(:end, killed_in: none)
+    Sweep { policy, rows: take sweeper.rows, refusals: summary.refusals }
+  }
 }
 
 fn Sweeper.follow(edit self, step: Step) {

@@ -73,3 +73,18 @@ test "a script with no writes has only its end" {
     Row { point: :end, full: :safe(none), without_undo: :safe(none), without_redo: :safe(none) },
   ]
 }
+
+// Counts the syncs that get as far as the disk.
+fn syncs_in_sweep(policy: Policy, transactions: Size) -> Int {
+  Fs.syncs_before_failure = 1000
+  _ = swept(policy, ["begin\nput a 1\ncommit\n".repeat(transactions)], 1)
+  1000 - (Fs.syncs_before_failure else panic("it was set"))
+}
+
+// One sync can take longer than a whole recovery.
+test "more kill points take no more syncs" {
+  policy = each(all_policies)
+  _ = empty_scratch()
+  to_create = syncs_in_sweep(policy, 0)
+  expect to_create > 0 and syncs_in_sweep(policy, 3) == to_create
+}
