@@ -3,6 +3,7 @@ import cli
 import cores
 import error
 import io
+import sockets
 import system
 import ./comparison
 import ./drive { Damaged, Drive, Killed }
@@ -18,7 +19,7 @@ import ./script { Mistake, Script }
 import ./session
 import ./shadow { Shadow }
 import ./store { Store }
-import ./sweep
+import ./sweep { Interrupted }
 import ./sweep_report
 import ./trial
 
@@ -120,10 +121,18 @@ fn compare(script: Script, options: CompareOptions) {
 }
 
 fn sweep_script(script: Script, options: SweepOptions) {
-  sweeps = io.with_temp_folder(scratch => {
-    cores.map(all_policies, policy => sweep.run(scratch, policy, script, options.memory))
+  // A long sweep is likely to be interrupted, and its folder has to go then too.
+  (sweeps, received) = sockets.until_signal([:int, :term, :hup], 5s, () => {
+    io.with_temp_folder(scratch => {
+      cores.map(all_policies, policy => sweep.run(scratch, policy, script, options.memory))
+    }) catch failure {
+      // A call on a file may be the first to notice.
+      sweep.stop_if_canceled()
+      fail failure
+    }
   })
 
+  if received is some(signal) { Signals.exit_with_signal(signal) }
   io.write_stdout(sweep_report.render(sweeps, options.memory, options.summary))
 }
 
@@ -178,6 +187,7 @@ fn main() -> u8 {
       NotAStore(_) => complain(exit_bad_request, "there's no store there, so create one first")
       InUse(_) => complain(exit_failed, "another run is using the store")
       Damaged(e) => complain(exit_failed, "the store is damaged: {e.problem}")
+      Interrupted(_) => complain(exit_failed, "the sweep was interrupted")
       error.Error(e) => complain(exit_failed, "can't create the store: {e}")
       io.Error(e) => complain(exit_failed, "{e}")
       Killed(_) | Refused(_) => panic("only a script's line is killed or refused")

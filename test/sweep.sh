@@ -29,3 +29,13 @@ expect_row 'unsafe with full recovery' '0 0 0 0'
 
 # Under force, each commit has three bad points: in either page's write, and between the two.
 expect_row 'unsafe without undo' '0 153 0 0'
+
+# This one would take hours, but it's stopped, and then it has to end by that signal.
+awk 'BEGIN { for (i = 0; i < 20000; i++) print "begin\nput counter", i, "\ncommit" }' > endless
+for stop in INT:130 TERM:143 HUP:129; do
+  code=0
+  timeout --preserve-status -s "${stop%:*}" -k 20 1 "$PROGRAM" sweep endless > out 2> errors || code=$?
+  [ $code = "${stop#*:}" ] && [ ! -s out ] || { echo "$stop: exit code $code"; exit 1; }
+  echo 'survive: the sweep was interrupted' | diff - errors
+  expect_no_files "$stop"
+done
