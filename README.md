@@ -13,9 +13,84 @@ transactions under all four settings, on real files and with a real recovery for
 | no-steal, no-force | redo log | new pages | write committed transactions' new pages again | a transaction must fit in memory |
 | steal, no-force | undo+redo log | both | redo, and then undo | the largest log and the longest recovery |
 
-## Compare them
+## Why both?
+Leave each one out of recovery, and see. In [this script](examples/both.txt), T3 moves 10 from eve to
+fay and commits. Then T4 starts to move 30 from ann to ivy, and never finishes. A sweep kills it at
+every write, and recovers the files three times: in full, without undo and without redo.
 
     stet build -o tmp/survive
+    tmp/survive sweep examples/both.txt
+
+[The output](examples/both.out) ends with the policy that steals and doesn't force, and the totals:
+
+    undo+redo log (steal, no-force)
+    KILL      LINE  WRITE                 FULL RECOVERY  WITHOUT UNDO  WITHOUT REDO
+    during 1  23    log T3 old page 1     keeps T2       safe          safe
+    after 1   23    log T3 old page 1     keeps T2       safe          safe
+    during 2  25    log T3 new page 1     keeps T2       safe          safe
+    after 2   25    log T3 new page 1     keeps T2       safe          safe
+    during 3  25    log T3 commit         keeps T2       safe          safe
+    after 3   25    log T3 commit         keeps T3       safe          safe
+    during 4  29    log T4 old page 0     keeps T3       safe          lost
+    after 4   29    log T4 old page 0     keeps T3       safe          lost
+    during 5  31    log T4 new page 0     keeps T3       safe          lost
+    after 5   31    log T4 new page 0     keeps T3       safe          lost
+    during 6  31    write page 0 (steal)  keeps T3       unreadable    lost
+    after 6   31    write page 0 (steal)  keeps T3       partial       lost
+    during 7  31    log T4 old page 2     keeps T3       partial       lost
+    after 7   31    log T4 old page 2     keeps T3       partial       lost
+    end                                   keeps T3       partial       lost
+
+    KILL POINTS                SHADOW PAGES     UNDO LOG      REDO LOG            UNDO+REDO LOG
+                               no-steal, force  steal, force  no-steal, no-force  steal, no-force
+    tried                      5                13            7                   15
+    unsafe with full recovery  0                0             0                   0
+    unsafe without undo        0                6             0                   5
+    unsafe without redo        0                0             1                   9
+
+From write 6 on, neither is enough alone. **Without redo, T3 is lost:** it was acknowledged, but its
+page wasn't forced, so only the log has it. **Without undo, half of T4 shows:** its page was stolen,
+so the data file has it. A policy only does without undo by never stealing, and without redo by always
+forcing, and the first table has the price of each.
+
+To see the records at one kill point, use `compare`. The script's own is `kill after write 6`:
+
+    tmp/survive compare examples/both.txt --without undo
+
+Where the page was stolen, the outcome is `partial`. Ann has paid 30, and ivy never got it:
+
+    RECORDS AFTERWARDS         SHADOW PAGES             UNDO LOG                REDO LOG                   UNDO+REDO LOG
+                               no-steal, force          steal, force            no-steal, no-force         steal, no-force
+    ann                        "100"                    "70"                    "100"                      "70"
+    bob                        "100"                    "100"                   "100"                      "100"
+    cat                        "100"                    "100"                   "100"                      "100"
+    dan                        "100"                    "100"                   "100"                      "100"
+    eve                        "90"                     "90"                    "90"                       "90"
+    fay                        "110"                    "110"                   "110"                      "110"
+    gus                        "100"                    "100"                   "100"                      "100"
+    hal                        "100"                    "100"                   "100"                      "100"
+    ivy                        "100"                    "100"                   "100"                      "100"
+
+`--without` takes `undo`, `redo` or `both`, and only `compare` has it. An abort during the run still
+undoes its work, and a store that you keep always gets its full recovery. The outcome is the first of
+these that fits:
+
+| Outcome | The records afterwards |
+|-|-|
+| `unreadable` | can't be read, as the store would be reported as damaged. They show as `?`. |
+| `safe` | are as the last acknowledged commit left them, or as one that was killed inside its commit would. |
+| `lost` | are as they were at the start, or after an earlier commit. |
+| `partial` | are anything else. |
+
+A sweep counts writes from the line of the script's kill at a write, whatever its number and kind, or
+else from the top. Its last row, `end`, is a kill after the last line, or at a plain `kill`. `keeps`
+names the last acknowledged transaction, or the one killed inside its commit if that survived and
+changed the records. `sweep` takes `--memory` and `--summary` as `compare` does, and both exit with 0
+whatever the outcomes. Each kill point has its own recoveries, so twice the script takes up to four
+times as long. To sweep only the end of a long one, put a kill at a write there.
+
+## Compare the costs
+
     tmp/survive compare examples/transfer.txt
 
 That runs [the script](examples/transfer.txt) four times in a temporary folder, kills each run at the
@@ -130,5 +205,6 @@ can lose acknowledged records, or see part of a transaction, with no warning.
 Start at src/pager.stet, where the two switches take effect. Below it are pool.stet (memory),
 log.stet and recovery.stet, shadow.stet, and drive.stet (the files and the kill point). Above it,
 store.stet keeps records in pages, session.stet runs a script, and trial.stet, sizing.stet and
-comparison.stet make the comparison. To read a file without its proofs, run
+comparison.stet make the comparison. sweep.stet tries every kill point, on the files that replica.stet
+rebuilds from one run, and history.stet judges each outcome. To read a file without its proofs, run
 `stet doc src/pager.stet --code`. NOTES.md has the finer rules.

@@ -727,3 +727,18 @@ test "a script with a mistake isn't swept" with scenarios {
       == complaint(2, "line 4: a script can have only one kill point")
   })
 }
+
+const both: [u8] = embed "../examples/both.txt"
+const both_swept: [u8] = embed "../examples/both.out"
+
+test "in the lesson's example, the full log needs both parts at the same kill point"
+    with scenarios {
+  with_tool(() => {
+    expect run_command("sweep -", both) == CommandResult { stdout: both_swept.utf8_lossy() }
+    no_undo = run_command("compare - --without undo", both).stdout
+    expect row(no_undo, "outcome") == ["safe", "partial", "safe", "partial"]
+    expect row(no_undo, "ann")[3] == `"70"` and row(no_undo, "ivy")[3] == `"100"`
+    no_redo = run_command("compare - --without redo", both).stdout
+    expect row(no_redo, "outcome") == ["safe", "safe", "safe", "lost"]
+  })
+}
