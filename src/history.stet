@@ -31,6 +31,8 @@ pub type History {
   commits: List<Commit> = [],
   begun: Int = 0,
 }
+  claim every commit in @commits { commit.end <= @changes.size }
+  claim every commit in @commits { commit.end <= @acknowledged_end() }
 
 pub fn History.new() -> History { History {} }
 
@@ -52,6 +54,20 @@ pub fn History.follow(edit self, step: Step) {
 
 // Judges the records that were found after a kill in that line. A damaged store has none.
 pub fn History.judge(self, found: Records?, killed_in: Line?) -> Outcome {
+  // It's the first word that fits.
+  claim (result is :unreadable) == (found is none)
+  claim if found is some(records) {
+    (result is :safe(_))
+      == (leave(@changes, @acknowledged_end(), records)
+        or (killed_in?.statement is some(:commit) and leave(@changes, @changes.size, records)))
+  }
+
+  claim if found is some(records) and result is not :safe(_) {
+    (result is :lost)
+      == (leave(@changes, 0, records)
+        or any commit in @commits { leave(@changes, commit.end, records) })
+  }
+
   records = found else return :unreadable
   is_match = matches_after_each(@changes, records)
   if is_match[@acknowledged_end()] { return :safe(@commits.last()?.transaction) }
@@ -59,11 +75,35 @@ pub fn History.judge(self, found: Records?, killed_in: Line?) -> Outcome {
   if is_match[0] or @commits.any(commit => is_match[commit.end]) { :lost } else { :partial }
 }
 
-// For each n from 0, whether the first n changes leave just those records.
+// The key's value after the first `count` changes.
+spec fn value_after(changes: [Change], count: Int, key: Text) -> Text? {
+  if count <= 0 or count > changes.size {
+    none
+  } else if changes[count - 1].key == key {
+    changes[count - 1].value
+  } else {
+    value_after(changes, count - 1, key)
+  }
+}
+
+// Whether the first `count` changes leave just those records.
+spec fn leave(changes: [Change], count: Int, records: Records) -> Bool {
+  every key: Text { records.get(key) == value_after(changes, count, key) }
+}
+
 fn matches_after_each(changes: [Change], records: Records) -> List<Bool> {
+  claim result.size == changes.size + 1
+  claim every count in 0..=changes.size { result[count] == leave(changes, count, records) }
+
   var wrong_keys = Set.of(records.keys())
   var is_match: List<Bool> = [wrong_keys.is_empty()]
-  for change in changes {
+  for index, change in changes {
+    invariant is_match.size == index + 1
+    invariant every count in 0..=index { is_match[count] == leave(changes, count, records) }
+    invariant every key: Text {
+      wrong_keys.has(key) == (records.get(key) != value_after(changes, index, key))
+    }
+
     if records.get(change.key) == change.value {
       wrong_keys.swap_remove(change.key)
     } else {

@@ -137,6 +137,8 @@ fn sweep_script(script: Script, options: SweepOptions) {
 }
 
 fn run_script(path: Path, script: Script, options: RunOptions) -> u8 {
+  claim before recovery.recover(_, _, without) { without is none }
+
   opened = Store.open(path, options.memory)
   if options.trace {
     io.write_stdout(report.recovery(opened.policy(), opened.recovery_steps))
@@ -152,6 +154,13 @@ fn run_script(path: Path, script: Script, options: RunOptions) -> u8 {
 }
 
 fn perform(command: Command) -> u8 {
+  // A store that the user keeps always gets its full recovery, and its real syncs.
+  claim before recovery.recover(_, _, without) {
+    without is none or command is :compare(_, _) | :sweep(_, _)
+  }
+
+  claim command is :sweep(_, _) or sweep.run never called
+
   match command {
     :compare(source, options) => compare(read_script(source.path()), options)
     :sweep(source, options) => sweep_script(read_script(source.path()), options)

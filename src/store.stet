@@ -9,12 +9,17 @@ import ./page
 import ./pager { Pager, Refused }
 import ./policy { Policy }
 import ./pool { Capacity }
+import ./recovery
 import ./slots { Piece, Record }
 
 pub type Store { pub readonly recovery_steps: List<Event>, pager: Pager, index: Index }
 
 // Opens the store and recovers it. Its pool starts empty, and holds up to `memory` pages.
-pub fn Store.open(path: Path, memory: Capacity) -> Store { Store.on(Pager.open(path, memory)) }
+pub fn Store.open(path: Path, memory: Capacity) -> Store {
+  claim before recovery.recover(_, _, without) { without is none }
+
+  Store.on(Pager.open(path, memory))
+}
 
 // Finds the records in a pager that has just been opened.
 pub fn Store.on(take pager: Pager) -> Store {
