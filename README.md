@@ -144,7 +144,8 @@ if the store is damaged or in use, or can't be created, or a file can't be writt
 
 ## How far to trust it
 The proofs are about which writes and syncs are made, and in what order. None of them is about a
-crash itself, or about the bytes that stand for a page or a log record.
+crash itself, or about the bytes that stand for a page or a log record. Both the proofs and the tests
+are about full recovery, unless they say otherwise.
 
 **Proved**
 - **What's logged.** Only a policy that steals logs old pages, only one that doesn't force logs new
@@ -168,6 +169,11 @@ crash itself, or about the bytes that stand for a page or a log record.
   for redo, in order, and exactly the old pages of unfinished ones for undo. It copies each of those,
   and no other, to the data file before it empties the log. Reading the log, and the order of the
   copying, are only tested.
+- **Leaving out a part.** A recovery copies no page of a part that it's told to leave out, and that
+  excuses it from nothing else. Without steal, leaving out undo skips no page, and with force, nor
+  does leaving out redo. Only `compare` and `sweep` ever leave out a part.
+- **An outcome** is the first word that fits the records that were found, given the changes that each
+  commit made. Collecting those from the run, and which transaction `keeps` names, are only tested.
 - **The log is only emptied** when all that was written to the data file has been synced. A checkpoint
   first writes each page that's marked as being only in the log. That a page keeps this mark through
   an abort is only tested, as is the syncing of what an earlier run left in the files.
@@ -176,7 +182,8 @@ crash itself, or about the bytes that stand for a page or a log record.
 
 **Checked by the compiler:** once a store has been created, its files are only written through
 drive.stet, and its pages only by the four functions that src/main.stet lists. Only a checkpoint or a
-recovery empties the log.
+recovery empties the log. The exception is the copy that a sweep recovers, which replica.stet writes.
+Only a sweep leaves out syncs, and it does so for stores in its temporary folder.
 
 **Checked at run time:** the pool has room each time that a page is added, and each page, log record
 and page table has the right checksum.
@@ -200,6 +207,10 @@ can lose acknowledged records, or see part of a transaction, with no warning.
   cut short at any change to the disk leaves a whole store or none, and of two at once, one succeeds.
 - That the memory needed is the least with which nothing is refused when a kill at a write is left
   out, that it's enough wherever the kill falls, and that it's the same for both no-steal policies.
+- That the files which a sweep recovers have the very bytes that a kill at that write leaves, and that
+  each row agrees with `compare --without` for a script killed there. On generated scripts, full
+  recovery is always safe, and so is leaving out undo without steal, or redo with force.
+- That a sweep leaves no files behind, even after Ctrl-C.
 
 ## The code
 Start at src/pager.stet, where the two switches take effect. Below it are pool.stet (memory),

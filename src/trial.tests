@@ -150,3 +150,45 @@ test "the costs that are shown are the calls that the disk got" {
   expect events.sum(happened => Measure.syncs.of(happened))
     == Disk.sync_yielding.calls.size - syncs_before
 }
+
+// The outcome in the words of the rule, from a whole copy of the records after each commit.
+fn plain_outcome(trial: Trial) -> Outcome {
+  found = trial.records else return :unreadable
+  var earlier = List<Records>(), committed: Records = Map(), pending: Records = Map()
+  var begun = 0, acknowledged: Int? = none, is_in_commit = false
+  for step in trial.steps {
+    match (step.outcome, step.line?.statement) {
+      (:done, some(:begin)) => (begun, pending) = (begun + 1, committed)
+      (:done, some(:put(key, value))) => pending[key] = value
+      (:done, some(:delete(key))) => _ = pending.swap_remove(key)
+      (:committed(_), _) => {
+        earlier.push(committed)
+        (committed, acknowledged) = (pending, begun)
+      }
+      (:killed, some(:commit)) => is_in_commit = true
+      else => {}
+    }
+  }
+
+  if is_in_commit and found == pending and pending != committed { return :safe(begun) }
+  if found == committed {
+    :safe(acknowledged)
+  } else if earlier.has(found) {
+    :lost
+  } else {
+    :partial
+  }
+}
+
+test "the outcome is the one that a plain model gives" (workload: Workload, memory: Memory) {
+  set_time_limit(120s)
+  policy = each(all_policies)
+  without = each(Omission.all)
+  var lines = lines_of(workload)
+  write = 1 + Sim.below(8)
+  kill = sim.one_of(["", "kill", "kill after write {write}", "kill during write {write}"])
+  lines.insert(Sim.below(lines.size + 1), kill)
+  io.make_folders("scratch")
+  trial = run("scratch", policy, script.parse(lines.join("\n")), memory, without)
+  expect trial.outcome() == plain_outcome(trial)
+}

@@ -14,6 +14,8 @@ expect_row 'memory needed (pages)' '5,000 1 5,000 1'
 expect_row 'records afterwards' '0 20,000 0 20,000'
 "$PROGRAM" compare many --memory 5000 > out
 expect_row 'records afterwards' '20,000 20,000 20,000 20,000'
+"$PROGRAM" compare many --memory 5000 --without both > out
+expect_row 'outcome' 'safe safe lost lost'
 
 head -c 5000000 /dev/zero | tr '\0' x > value
 { printf 'begin\nput long '; cat value; printf '\ncommit\nkill\n'; } > long
