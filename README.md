@@ -183,7 +183,7 @@ are about full recovery, unless they say otherwise.
 **Checked by the compiler:** once a store has been created, its files are only written through
 drive.stet, and its pages only by the four functions that src/main.stet lists. Only a checkpoint or a
 recovery empties the log. The exception is the copy that a sweep recovers, which replica.stet writes.
-Only a sweep leaves out syncs, and it does so for stores in its temporary folder.
+No command but `sweep` can turn the disk's syncs off.
 
 **Checked at run time:** the pool has room each time that a page is added, and each page, log record
 and page table has the right checksum.
