@@ -1,5 +1,11 @@
 # Notes
 
+## Open question
+- What should `flush` do with a page that the open transaction has changed, when steal is off? Its
+  ticket says to write the page, but rule 3 forbids that, and those policies have no undo to take it
+  back after a crash. For now the flush does nothing there, and isn't a mistake or a refusal. That's
+  so even if the page also has a committed change that the data file lacks, since a flush reads nothing.
+
 ## Rules that must always hold
 Rules 1 and 2 are about full recovery. `compare --without` and `sweep` break them on purpose, in
 stores of their own.
@@ -24,6 +30,8 @@ stores of their own.
     that forces.
 12. Every outcome is judged from the records in real files, and a sweep's row agrees with
     `compare --without` for a script killed at that point.
+13. A script with no `flush` pays nothing for that statement.
+14. A flush never changes what a `get` answers, or the memory that a policy needs.
 
 ## Other rules
 - Transactions run one at a time.
@@ -34,6 +42,11 @@ stores of their own.
   kill point among those lines still counts.
 - Reading a page takes room too, so a `get` can get its transaction refused.
 - The least recently used page that the policy can release is the one that leaves memory.
+- With steal, flushing a page that the open transaction has changed steals it, with the same log
+  records and log sync as when it's evicted. The commit doesn't write or log it again unless it has
+  changed since, and an abort undoes it in the data file and drops it from memory.
+- A page that an abort reloads from the log still counts as changed, so a flush writes it.
+- The N of `flush page N` has no upper limit, and may start with `+`, as a kill's may.
 - A record takes one of a page's four slots for about every 1,000 bytes, and new ones take the lowest
   free slots. A deleted record's slots are free once the deletion commits.
 - Deleting a record that isn't there does nothing. A transaction that changes nothing writes nothing.
