@@ -10,7 +10,7 @@ pub table StoreFile | file_name: Str {
 }
 
 // Why a page was written to the data file.
-pub type Reason = shadow | steal | force | evict | checkpoint | undo | redo
+pub type Reason = shadow | steal | force | evict | flush | checkpoint | undo | redo
 
 pub type Write = page(number: page.Number, reason: Reason) | log(Entry) | page_table
 

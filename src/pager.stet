@@ -1,5 +1,5 @@
 // Transactions over pages, one at a time. This is where the two switches take effect: steal in
-// `make_room`, and force in `commit`.
+// `make_room` and `flush`, and force in `commit`.
 //
 // After any failure but `Refused`, drop the pager. Opening the store again recovers it.
 import io
@@ -273,7 +273,7 @@ fn Pager.make_room(edit self, wanted: page.Number) {
       match @pool.frames[number].state {
         :saved => {}
         :logged(_) => @write_back(number, :evict)
-        :unfinished(_) => @steal(number)
+        :unfinished(_) => @steal(number, :steal)
       }
 
       @pool.remove(number)
@@ -323,8 +323,8 @@ fn Pager.log_new_page(edit self, number: page.Number) -> Size {
   log.append(edit @drive, @policy, transaction.entry(:new_page(number)), @pool.frames[number].image)
 }
 
-// Lets an unfinished page leave memory.
-fn Pager.steal(edit self, number: page.Number) {
+// Writes an unfinished page before its commit, after which it's free to leave memory.
+fn Pager.steal(edit self, number: page.Number, reason: event.Reason) {
   proved require @policy.steals, @pool.is_unfinished(number)
   claim every other: page.Number {
     other == number or @pool.frames.get(other) == (old @pool).frames.get(other)
@@ -341,10 +341,21 @@ fn Pager.steal(edit self, number: page.Number) {
   if not @policy.forces { _ = @log_new_page(number) }
   edit transaction = @transaction else panic("an unfinished page has a transaction")
   transaction.stolen.add(number)
-  @overwrite(number, :steal)
+  @overwrite(number, reason)
 }
 
-// The transaction's pages that have changed since they last left memory.
+// Brings the data file's copy of the page up to date from memory, if the policy allows that.
+pub fn Pager.flush(edit self, number: page.Number) {
+  frame = @pool.frames.get(number) else return
+  match frame.state {
+    :saved => {}
+    :logged(_) => @write_back(number, :flush)
+    // Without steal, nothing could undo the write after a crash.
+    :unfinished(_) => if @policy.steals { @steal(number, :flush) }
+  }
+}
+
+// The transaction's pages that have changed since they were last written.
 fn Pager.unfinished_pages(self, transaction: Transaction) -> List<page.Number> {
   claim every number: page.Number {
     result.has(number) == (transaction.changed.has(number) and @pool.is_unfinished(number))

@@ -15,7 +15,7 @@ const page_count = 4
 
 type Number = Int where 0 <= it < page_count
 type Memory = Int where 1 <= it <= 3
-type Action = write(Number) | read(Number)
+type Action = write(Number) | read(Number) | flush(Number)
 type Ending = commit | commit_and_checkpoint | abort
 type Transaction { actions: List<Action>, ending: Ending } where actions.size <= 6
 type Transactions = List<Transaction> where it.size <= 5
@@ -94,6 +94,12 @@ fn History.run(edit self, edit pager: Pager, transaction: Transaction) {
           @latest += 1
           pager.write(number, [@latest])
           @current[number] = @latest
+        }
+        :flush(number) => {
+          pager.flush(number)
+          if @policy.steals or not @changed_pages().has(number) {
+            expect in_data_file(@policy)[number] == @current[number]
+          }
         }
       }
 
