@@ -121,9 +121,16 @@ comment. Pass `-` to read a script from standard input.
 | `put KEY VALUE`, `delete KEY` | Changes a record, in a transaction. A key is one word, and a value is the rest of the line. |
 | `get KEY` | Prints a record. |
 | `checkpoint` | Brings the data file up to date and empties the log, between transactions. |
+| `flush page N` | Writes page N from memory to the data file, with no sync of that file. Pages count from 0. |
 | `kill` | Stops here, and loses all that's in memory. |
 | `kill after write N` | Goes on, and stops just after the Nth write from here, to any of the files. |
 | `kill during write N` | The same, but only half of that write is made. |
+
+A flush may stand wherever a `get` may. The page stays in memory, and the log keeps its records, so
+redo may write the page again. A flush does nothing if the page isn't in memory, or hasn't changed
+since it was last read or written. If the open transaction has changed the page, a flush steals it, so
+the log is written and synced first, as for an eviction. **Without steal, that flush does nothing,** as
+no undo could take it back.
 
 ## Keep a store
 

@@ -742,3 +742,92 @@ test "in the lesson's example, the full log needs both parts at the same kill po
     expect row(no_redo, "outcome") == ["safe", "safe", "safe", "lost"]
   })
 }
+
+test "a flush is traced, and redo writes its page again" with scenarios {
+  with_store(Policy { steals: true, forces: false }, () => {
+    source = "begin\nput a 1\nput b 1\nput c 1\nput d 1\nput e 1\ncommit\nflush page 1\n"
+      + "flush page 1\nflush page 7\nbegin\nput f 1\nput g 1\nput h 1\nflush page 0\n"
+      + "put i 1\ncommit\nkill\n"
+    traced = """
+      recovery: undo+redo log (steal, no-force)
+        nothing to do
+      1: begin
+      2: put a 1
+        log T1 old page 0
+      3: put b 1
+      4: put c 1
+      5: put d 1
+      6: put e 1
+        log T1 old page 1
+      7: commit
+        log T1 new page 0
+        log T1 new page 1
+        log T1 commit
+        sync log
+      T1 committed
+      8: flush page 1
+        write page 1 (flush)
+      9: flush page 1
+      10: flush page 7
+      11: begin
+      12: put f 1
+        log T2 old page 1
+      13: put g 1
+      14: put h 1
+      15: flush page 0
+        write page 0 (flush)
+      16: put i 1
+        log T2 old page 2
+      17: commit
+        log T2 new page 1
+        log T2 new page 2
+        log T2 commit
+        sync log
+      T2 committed
+      18: kill
+      killed at line 18
+
+      """
+    expect run_command("run s - --trace", source) == CommandResult { stdout: traced }
+    recovered = """
+      recovery: undo+redo log (steal, no-force)
+        scan 10 log records
+        T1 committed: redo
+        T2 committed: redo
+        write page 0 (redo)
+        write page 1 (redo)
+        write page 1 (redo)
+        write page 2 (redo)
+        sync data
+        empty log
+        sync log
+
+      """
+    expect run_command("recover s") == CommandResult { stdout: recovered }
+  })
+}
+
+test "a flush prints nothing, and reaches the data file unless that takes steal" with scenarios {
+  policy = each(all_policies)
+  with_store(policy, () => {
+    source = "begin\nput a finished\ncommit\nflush page 0\nflush page 99999999999999999999\nkill"
+    expect run_command("run s -", source)
+      == CommandResult { stdout: "T1 committed\nkilled at line 6\n" }
+    expect data_file_has("finished")
+    expect run_command("run s -", "begin\nput a doubtful\nflush page 0\nget a\nkill")
+      == CommandResult { stdout: "a = doubtful\nkilled at line 5\n" }
+    expect data_file_has("doubtful") == policy.steals
+    expect run_command("show s") == CommandResult { stdout: "a = finished\n" }
+  })
+}
+
+test "a wrong flush is a mistake, and an unknown statement's message lists flush" with scenarios {
+  with_tool(() => {
+    expect run_command("compare -", "begin\nput a 1\ncommit\nflush page -1\n")
+      == complaint(2, "line 4: expected flush page N, with N from 0")
+    expect run_command("compare -", "select") == complaint(
+      2,
+      "line 1: expected begin, put, get, delete, commit, abort, checkpoint, flush or kill",
+    )
+  })
+}

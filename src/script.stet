@@ -1,5 +1,6 @@
 // The script that a student writes. All of it is checked before any of it runs.
 import ./drive { Kill, WriteCount }
+import ./page
 
 pub type Statement =
   | begin
@@ -9,6 +10,7 @@ pub type Statement =
   | commit
   | abort
   | checkpoint
+  | flush(page.Number?)  // This is none if the number is too large for any page to have.
   | kill
   | kill_later(Kill)
 
@@ -37,10 +39,11 @@ pub fn Script.killed_at_end(self) -> Script {
 
 pub table Problem | message: Str {
   not_utf8        | "this isn't UTF-8"
-  unknown         | "expected begin, put, get, delete, commit, abort, checkpoint or kill"
+  unknown         | "expected begin, put, get, delete, commit, abort, checkpoint, flush or kill"
   bad_put         | "expected put KEY VALUE"
   bad_key         | "expected one key after it"
   extra_words     | "expected nothing after the first word"
+  bad_flush       | "expected flush page N, with N from 0"
   bad_kill        | "expected kill, kill after write N or kill during write N, with N from 1"
   in_transaction  | "a transaction is still open, so commit or abort it first"
   no_transaction  | "no transaction is open, so begin one first"
@@ -84,12 +87,20 @@ fn parse_statement(text: Str) -> Statement {
     ["get", key] => :get(key)
     ["delete", key] => :delete(key)
     ["get" | "delete", ..] => fail Problem.bad_key
+    ["flush", "page", number] => :flush(parse_page(number))
+    ["flush", ..] => fail Problem.bad_flush
     ["kill"] => :kill
     ["kill", "after", "write", count] => :kill_later(parse_kill(count, tears: false))
     ["kill", "during", "write", count] => :kill_later(parse_kill(count, tears: true))
     ["kill", ..] => fail Problem.bad_kill
     else => fail Problem.unknown
   }
+}
+
+fn parse_page(number: Str) -> page.Number? {
+  digits = number.trim_prefix("+")
+  if digits.is_empty() or not digits.bytes.all(byte => byte.is_digit()) { fail Problem.bad_flush }
+  page.Number.of(try digits.to_int())
 }
 
 fn parse_kill(count: Str, tears: Bool) -> Kill {
@@ -103,6 +114,6 @@ fn is_open_after(statement: Statement, is_open: Bool) -> Bool {
     :begin | :checkpoint => if is_open { fail Problem.in_transaction } else { statement is :begin }
     :put(_, _) | :delete(_) => if is_open { true } else { fail Problem.no_transaction }
     :commit | :abort => if is_open { false } else { fail Problem.no_transaction }
-    :get(_) | :kill | :kill_later(_) => is_open
+    :get(_) | :flush(_) | :kill | :kill_later(_) => is_open
   }
 }

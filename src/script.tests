@@ -8,7 +8,9 @@ test "every statement is read" {
       put  ann  two  words # and no comment
     get ann
     delete ann
+    flush page 0
     commit
+    flush  page  12
     checkpoint
     begin
     kill during write 2
@@ -19,7 +21,9 @@ test "every statement is read" {
     :put("ann", "two  words # and no comment"),
     :get("ann"),
     :delete("ann"),
+    :flush(0),
     :commit,
+    :flush(12),
     :checkpoint,
     :begin,
     :kill_later(Kill { write: 2, tears: true }),
@@ -31,6 +35,12 @@ test "every statement is read" {
 test "a script from another system's editor is read" {
   expect statements("\u{feff}begin\r\n\tput\tput\tput\r\nkill after write 1\r\n")
     == [:begin, :put("put", "put"), :kill_later(Kill { write: 1, tears: false })]
+}
+
+test "a flush may name any whole number" {
+  expect statements("flush page 007\nflush page +7") == [:flush(7), :flush(7)]
+  huge = each("9223372036854775807", "99999999999999999999")
+  expect statements("flush page {huge}") == [:flush(none)]
 }
 
 fn mistake(source: [u8]) -> (Int, Problem)? {
@@ -46,6 +56,15 @@ test mistake {
   "begin\nput a"                          => (2, :bad_put)
   "get a b"                               => (1, :bad_key)
   "begin now"                             => (1, :extra_words)
+  "flush"                                 => (1, :bad_flush)
+  "flush 1"                               => (1, :bad_flush)
+  "flush page"                            => (1, :bad_flush)
+  "flush pages 1"                         => (1, :bad_flush)
+  "flush page -1"                         => (1, :bad_flush)
+  "flush page +"                          => (1, :bad_flush)
+  "flush page 1.5"                        => (1, :bad_flush)
+  "flush page 1 2"                        => (1, :bad_flush)
+  "flushpage 1"                           => (1, :unknown)
   "kill after write 0"                    => (1, :bad_kill)
   "kill after write 99999999999999999999" => (1, :bad_kill)
   "kill later"                            => (1, :bad_kill)

@@ -101,6 +101,8 @@ fn Session.perform(edit self, statement: Statement) -> Outcome {
       return :aborted(@transaction)
     }
     :checkpoint => @store.checkpoint()
+    :flush(some(number)) => @store.flush(number)
+    :flush(none) => {}
     :kill => return :killed
     :kill_later(kill) => {
       @store.arm(kill)

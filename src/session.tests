@@ -26,6 +26,11 @@ test "the rest of a refused transaction is skipped, and the script goes on" {
     == "T1 refused at line 6: no room for page 1, as no-steal can't release page 0"
 }
 
+test "a flush is skipped with the rest of a refused transaction" {
+  expect outcomes([too_large, "flush page 0", "commit", "flush page 0"])
+    == [:refused(refusal), :skipped, :skipped]
+}
+
 test "a kill point inside a refused transaction still strikes" {
   expect outcomes([too_large, "kill", "commit"]) == [:refused(refusal), :killed]
 }

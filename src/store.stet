@@ -103,6 +103,8 @@ pub fn Store.abort(edit self) {
 
 pub fn Store.checkpoint(edit self) { @pager.checkpoint() }
 
+pub fn Store.flush(edit self, number: page.Number) { @pager.flush(number) }
+
 pub fn Store.get(edit self, key: Str) -> Text? {
   chain = @index.slots_of(key)
   start = try chain.first()
