@@ -831,3 +831,193 @@ test "a wrong flush is a mistake, and an unknown statement's message lists flush
     )
   })
 }
+
+const committed_transfer =
+  "begin\nput ann 100\nput bob 100\nput cat 100\nput dan 100\nput eve 100\n"
+    + "commit\ncheckpoint\nbegin\nput ann 70\nput eve 130\ncommit\n"
+
+test "without redo, a flush of one page shows half of a transfer" with scenarios {
+  with_tool(() => {
+    source = committed_transfer + "flush page 0\nkill\n"
+    expected = """
+      Each policy has 2 pages of memory.
+      Recovery leaves out redo.
+
+      SCRIPT                     SHADOW PAGES             UNDO LOG              REDO LOG                   UNDO+REDO LOG
+                                 no-steal, force          steal, force          no-steal, no-force         steal, no-force
+      1 begin
+      2 put ann 100                                       log T1 old page 0                                log T1 old page 0
+      3 put bob 100
+      4 put cat 100
+      5 put dan 100
+      6 put eve 100                                       log T1 old page 1                                log T1 old page 1
+      7 commit                   write page 0 (shadow)    sync log              log T1 new page 0          log T1 new page 0
+                                 write page 1 (shadow)    write page 0 (force)  log T1 new page 1          log T1 new page 1
+                                 sync data                write page 1 (force)  log T1 commit              log T1 commit
+                                 write page table         sync data             sync log                   sync log
+                                 sync table-b             log T1 commit         => T1 committed            => T1 committed
+                                 empty table-a            sync log
+                                 => T1 committed          => T1 committed
+      8 checkpoint                                        empty log             write page 0 (checkpoint)  write page 0 (checkpoint)
+                                                          sync log              write page 1 (checkpoint)  write page 1 (checkpoint)
+                                                                                sync data                  sync data
+                                                                                empty log                  empty log
+                                                                                sync log                   sync log
+      9 begin
+      10 put ann 70                                       log T2 old page 0                                log T2 old page 0
+      11 put eve 130                                      log T2 old page 1                                log T2 old page 1
+      12 commit                  write page 0 (shadow)    sync log              log T2 new page 0          log T2 new page 0
+                                 write page 1 (shadow)    write page 0 (force)  log T2 new page 1          log T2 new page 1
+                                 sync data                write page 1 (force)  log T2 commit              log T2 commit
+                                 write page table         sync data             sync log                   sync log
+                                 sync table-a             log T2 commit         => T2 committed            => T2 committed
+                                 empty table-b            sync log
+                                 => T2 committed          => T2 committed
+      13 flush page 0                                                           write page 0 (flush)       write page 0 (flush)
+      14 kill                    => KILLED                => KILLED             => KILLED                  => KILLED
+
+      COST OF THE RUN            SHADOW PAGES             UNDO LOG              REDO LOG                   UNDO+REDO LOG
+                                 no-steal, force          steal, force          no-steal, no-force         steal, no-force
+      commits acknowledged       2                        2                     2                          2
+      transactions refused       0                        0                     0                          0
+      memory needed (pages)      2                        1                     2                          1
+      pages read                 0                        0                     0                          0
+      data pages written         4                        4                     3                          3
+      old pages logged (undo)    0                        4                     0                          4
+      new pages logged (redo)    0                        0                     4                          4
+      commits and aborts logged  0                        2                     2                          2
+      page tables written        2                        0                     0                          0
+      bytes written              16,430                   16,698                12,727                     12,979
+      syncs                      4                        7                     4                          4
+
+      RECOVERY                   SHADOW PAGES             UNDO LOG              REDO LOG                   UNDO+REDO LOG
+                                 no-steal, force          steal, force          no-steal, no-force         steal, no-force
+      steps                      use table-a (version 2)  scan 3 log records    scan 3 log records         scan 5 log records
+                                                          T2 committed: keep    T2 committed: no redo      T2 committed: no redo
+                                                          empty log             empty log                  empty log
+                                                          sync log              sync log                   sync log
+      pages repaired             0                        0                     0                          0
+      records afterwards         5                        5                     5                          5
+      outcome                    safe                     safe                  partial                    partial
+
+      RECORDS AFTERWARDS         SHADOW PAGES             UNDO LOG              REDO LOG                   UNDO+REDO LOG
+                                 no-steal, force          steal, force          no-steal, no-force         steal, no-force
+      ann                        "70"                     "70"                  "70"                       "70"
+      bob                        "100"                    "100"                 "100"                      "100"
+      cat                        "100"                    "100"                 "100"                      "100"
+      dan                        "100"                    "100"                 "100"                      "100"
+      eve                        "130"                    "130"                 "100"                      "100"
+
+      """
+    expect run_command("compare - --without redo", source) == CommandResult { stdout: expected }
+  })
+}
+
+test "a sweep tries each flush that writes" with scenarios {
+  with_tool(() => {
+    source = committed_transfer + "kill after write 1\nflush page 1\nflush page 0\n"
+    expected = """
+      Each policy has 2 pages of memory.
+
+      shadow pages (no-steal, force)
+      KILL  LINE  WRITE  FULL RECOVERY  WITHOUT UNDO  WITHOUT REDO
+      end                keeps T2       safe          safe
+
+      undo log (steal, force)
+      KILL  LINE  WRITE  FULL RECOVERY  WITHOUT UNDO  WITHOUT REDO
+      end                keeps T2       safe          safe
+
+      redo log (no-steal, no-force)
+      KILL      LINE  WRITE                 FULL RECOVERY  WITHOUT UNDO  WITHOUT REDO
+      during 1  14    write page 1 (flush)  keeps T2       safe          unreadable
+      after 1   14    write page 1 (flush)  keeps T2       safe          partial
+      during 2  15    write page 0 (flush)  keeps T2       safe          unreadable
+      after 2   15    write page 0 (flush)  keeps T2       safe          safe
+      end                                   keeps T2       safe          safe
+
+      undo+redo log (steal, no-force)
+      KILL      LINE  WRITE                 FULL RECOVERY  WITHOUT UNDO  WITHOUT REDO
+      during 1  14    write page 1 (flush)  keeps T2       safe          unreadable
+      after 1   14    write page 1 (flush)  keeps T2       safe          partial
+      during 2  15    write page 0 (flush)  keeps T2       safe          unreadable
+      after 2   15    write page 0 (flush)  keeps T2       safe          safe
+      end                                   keeps T2       safe          safe
+
+      KILL POINTS                SHADOW PAGES     UNDO LOG      REDO LOG            UNDO+REDO LOG
+                                 no-steal, force  steal, force  no-steal, no-force  steal, no-force
+      tried                      1                1             5                   5
+      unsafe with full recovery  0                0             0                   0
+      unsafe without undo        0                0             0                   0
+      unsafe without redo        0                0             3                   3
+
+      """
+    expect run_command("sweep -", source) == CommandResult { stdout: expected }
+  })
+}
+
+test "a flush counts in the costs, and its page isn't written twice" with scenarios {
+  with_tool(() => {
+    source = "begin\nput a 1\nput b 1\nput c 1\nput d 1\nput e 1\ncommit\nflush page 0\n"
+      + "flush page 1\nbegin\nput a 2\ncommit\nget e\n"
+    expected = """
+      Each policy has 2 pages of memory.
+
+      COST OF THE RUN            SHADOW PAGES     UNDO LOG      REDO LOG            UNDO+REDO LOG
+                                 no-steal, force  steal, force  no-steal, no-force  steal, no-force
+      commits acknowledged       2                2             2                   2
+      transactions refused       0                0             0                   0
+      memory needed (pages)      2                1             2                   1
+      pages read                 0                0             0                   0
+      data pages written         3                3             3                   3
+      old pages logged (undo)    0                3             0                   3
+      new pages logged (redo)    0                0             3                   3
+      commits and aborts logged  0                2             2                   2
+      page tables written        2                0             0                   0
+      bytes written              12,334           12,525        12,632              12,810
+      syncs                      4                7             4                   4
+
+      RECOVERY                   SHADOW PAGES     UNDO LOG      REDO LOG            UNDO+REDO LOG
+                                 no-steal, force  steal, force  no-steal, no-force  steal, no-force
+      pages repaired             0                0             0                   0
+      records afterwards         5                5             5                   5
+
+      """
+    expect run_command("compare - --summary", source) == CommandResult { stdout: expected }
+  })
+}
+
+test "a flush in a refused transaction costs nothing" with scenarios {
+  with_tool(() => {
+    source = "begin\nput a 1\nput b 1\nput c 1\nput d 1\ncommit\nbegin\nput a 2\nput e 1\n"
+      + "flush page 0\ncommit\nkill\n"
+    expected = """
+      Each policy has 1 page of memory.
+
+      COST OF THE RUN            SHADOW PAGES     UNDO LOG      REDO LOG            UNDO+REDO LOG
+                                 no-steal, force  steal, force  no-steal, no-force  steal, no-force
+      commits acknowledged       1                2             1                   2
+      transactions refused       1                0             1                   0
+      memory needed (pages)      2                1             2                   1
+      pages read                 0                0             1                   0
+      data pages written         1                3             0                   1
+      old pages logged (undo)    0                3             0                   3
+      new pages logged (redo)    0                0             1                   3
+      commits and aborts logged  0                2             1                   2
+      page tables written        1                0             0                   0
+      bytes written              4,117            12,526        142                 4,620
+      syncs                      2                7             1                   3
+
+      RECOVERY                   SHADOW PAGES     UNDO LOG      REDO LOG            UNDO+REDO LOG
+                                 no-steal, force  steal, force  no-steal, no-force  steal, no-force
+      pages repaired             0                0             1                   3
+      records afterwards         4                5             4                   5
+
+      REFUSALS
+      shadow pages: T2 refused at line 9: no room for page 1, as no-steal can't release page 0
+      redo log: T2 refused at line 9: no room for page 1, as no-steal can't release page 0
+
+      """
+    expect run_command("compare - --summary --memory 1", source)
+      == CommandResult { stdout: expected }
+  })
+}
