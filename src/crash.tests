@@ -24,8 +24,9 @@ fn put(keys: [Str], version: Int) -> Text {
 
 // With two pages of memory, this evicts, steals a page twice, aborts after a steal or is refused,
 // rolls back pages that only the log has, reuses freed slots and takes a checkpoint.
-fn fixed_workload() -> Text {
-  [
+// If it `has_flushes`, each line is followed by a flush of every page.
+fn fixed_workload(has_flushes: Bool) -> Text {
+  source = [
     "begin\n{put(["a", "b"], 1)}commit\n",
     "begin\n{put(["b", "c"], 2)}commit\n",
     "begin\n{put(["c", "b", "a", "d"], 3)}abort\n",
@@ -35,6 +36,9 @@ fn fixed_workload() -> Text {
     "begin\n{put(["c"], 7)}commit\n",
     "begin\n{put(["c", "b"], 8)}",
   ].join("")
+
+  if not has_flushes { return source }
+  source.replace("\n", "\nflush page 0\nflush page 1\nflush page 2\nflush page 3\n")
 }
 
 // The records after each of the workload's commits, worked out by hand.
@@ -58,8 +62,8 @@ fn state() -> Text {
 // How far a run got. If it stopped inside a commit, that transaction may go either way.
 type Progress { acknowledged: Int = 0, is_in_commit: Bool = false, has_finished: Bool = false }
 
-fn run_workload(kill: Kill? = none) -> Progress {
-  parsed = script.parse(fixed_workload())
+fn run_workload(has_flushes: Bool, kill: Kill? = none) -> Progress {
+  parsed = script.parse(fixed_workload(has_flushes))
   var progress = Progress {}, done = 0
   {
     var opened = Store.open("store", 2)
@@ -100,10 +104,11 @@ fn new_store(policy: Policy) {
 
 test "a kill at any write" {
   policy = each(all_policies)
+  has_flushes = each(false, true)
   tears = each(false, true)
   for write in 1..1000 {
     new_store(policy)
-    progress = run_workload(Kill { write, tears })
+    progress = run_workload(has_flushes, Kill { write, tears })
     expect_intact(policy, progress, write)
     if progress.has_finished {
       expect write > 10 and progress.acknowledged == states(policy).size - 1
@@ -116,12 +121,13 @@ test "a kill at any write" {
 
 test "a power cut at any change to the disk" {
   policy = each(all_policies)
+  has_flushes = each(false, true)
   seed = each(0..8)
   Disk.garbles_torn_writes = true
   for changes in 0..1000 {
     new_store(policy)
     Disk.power_loss_after = changes
-    progress = run_workload()
+    progress = run_workload(has_flushes)
     Disk.restart(seed)
     expect_intact(policy, progress, seed)
     if progress.has_finished { return }
@@ -132,11 +138,12 @@ test "a power cut at any change to the disk" {
 
 test "a failure of any write or sync" {
   policy = each(all_policies)
+  has_flushes = each(false, true)
   seed = each(0..3)
   for changes in 0..1000 {
     new_store(policy)
     Fs.failing_changes = [changes]
-    progress = run_workload()
+    progress = run_workload(has_flushes)
     Fs.failing_changes = []
     expect_intact(policy, progress, seed)
     if progress.has_finished { return }
@@ -148,11 +155,12 @@ test "a failure of any write or sync" {
 test "a kill, and then a power cut at any point of its recovery" {
   set_time_limit(120s)
   policy = each(all_policies)
+  has_flushes = each(false, true)
   Disk.garbles_torn_writes = true
   for write in 1..1000 {
     for changes in 0..1000 {
       new_store(policy)
-      progress = run_workload(Kill { write, tears: false })
+      progress = run_workload(has_flushes, Kill { write, tears: false })
       if progress.has_finished { return }
       Disk.power_loss_after = changes
       has_recovered = {

@@ -134,6 +134,27 @@ test "reading another page takes room too" {
   expect trial.pages_needed == 2
 }
 
+// What each line that isn't a flush was told.
+fn answers(trial: Trial) -> List<session.Outcome> {
+  trial.steps.filter(step => step.line?.statement is not some(:flush(_))).map(step => step.outcome)
+}
+
+test "flushes change no answer, no refusal, no record and no memory needed" (
+  workload: Workload,
+  memory: Memory,
+) {
+  set_time_limit(120s)
+  policy = each(all_policies)
+  lines = lines_of(workload) + ["get a", "get b", "get c", each("", "kill")]
+
+  // Blank lines keep the others' numbers.
+  plain_lines = lines.map(line => if line.starts_with("flush") { "" } else { line })
+  plain = try_script(policy, plain_lines.join("\n"), memory)
+  flushed = try_script(policy, lines.join("\n"), memory)
+  expect answers(flushed) == answers(plain)
+  expect flushed.records == plain.records and flushed.pages_needed == plain.pages_needed
+}
+
 test "the costs that are shown are the calls that the disk got" {
   policy = each(all_policies)
   folder.create("store", policy)

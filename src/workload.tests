@@ -5,12 +5,13 @@ pub type Key = a | b | c | d | e | f
 
 // A value of this many slots. With four to a page, a few records fill a small pool.
 pub type Length = Int where 1 <= it <= 6
-pub type Action = put(Key, Length) | delete(Key) | get(Key)
+pub type Page = Int where 0 <= it <= 3
+pub type Action = put(Key, Length) | delete(Key) | get(Key) | flush(Page)
 pub type Ending = commit | commit_and_checkpoint | abort
 
 // Each one starts with a put, so that few workloads leave the files alone.
-pub data Transaction { first: (Key, Length), rest: List<Action>, ending: Ending }
-  where rest.size <= 4
+pub data Transaction { first: (Key, Length), rest: List<Action>, ending: Ending, then_flush: Page? }
+  where rest.size <= 5
 
 pub type Workload = List<Transaction> where 1 <= it.size <= 5
 pub type Memory = Int where 1 <= it <= 4
@@ -26,10 +27,12 @@ pub fn lines_of(workload: Workload, tag: Int = 0) -> List<Text> {
         :put(key, length) => "put {key.name} {value("{tag}.{lines.size};", length)}"
         :delete(key) => "delete {key.name}"
         :get(key) => "get {key.name}"
+        :flush(number) => "flush page {number}"
       })
     }
 
     lines.push(if transaction.ending is :abort { "abort" } else { "commit" })
+    if transaction.then_flush is some(number) { lines.push("flush page {number}") }
     if transaction.ending is :commit_and_checkpoint { lines.push("checkpoint") }
   }
 

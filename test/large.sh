@@ -32,3 +32,15 @@ awk 'BEGIN {
 }' > doomed
 timeout 60 "$PROGRAM" compare doomed --summary > out || { echo "doomed: exit code $?"; exit 1; }
 expect_row 'memory needed (pages)' '5,000 1 5,000 1'
+
+# Each of 5,000 pages is flushed before its commit, where only steal allows it, and again after.
+awk 'BEGIN {
+  print "begin"; for (i = 0; i < 20000; i++) print "put key" i, i
+  for (i = 0; i < 5000; i++) print "flush page", i
+  print "commit"
+  for (i = 0; i < 5000; i++) print "flush page", i
+  print "kill"
+}' > flushed
+"$PROGRAM" compare flushed --memory 5000 --without both --summary > out
+expect_row 'data pages written' '5,000 5,000 5,000 5,000'
+expect_row 'outcome' 'safe safe safe safe'
