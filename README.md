@@ -162,6 +162,10 @@ are about full recovery, unless they say otherwise.
   memory is full of such pages, and then exactly those are named.
 - **Making room.** A page that's marked as unfinished, or as being only in the log, is written to
   the data file before it leaves memory to make room. Without force, an unfinished one is logged too.
+- **A flush** writes a page in memory that's marked as being only in the log, or with steal as
+  unfinished, and otherwise writes nothing. An unfinished one is then marked for an abort to undo, and
+  without force it's logged too. A flush reads nothing, doesn't sync the data file or empty the log, and
+  leaves the same pages in memory, in the same order of use. Reading N from the script is only tested.
 - **The log comes first.** With steal, a transaction's first change to a page logs what that held.
   The log is synced past that record before a page that's marked unfinished replaces it.
 - **A commit** of any change under a log writes its commit record. Before that, every unfinished page
@@ -203,7 +207,10 @@ can lose acknowledged records, or see part of a transaction, with no warning.
   workload and generated ones are killed at every write, whole and torn, have their power cut at
   every change to a simulated disk, and have each write and sync fail. The fixed one has its power cut
   throughout recovery, and generated ones meet one fault after another. Generated transactions are
-  compared with a plain map, and the built program is killed with SIGKILL.
+  compared with a plain map, and the built program is killed with SIGKILL. The fixed workload is run
+  with and without flushes, and generated ones have flushes inside and between transactions.
+- That taking the flushes out of a script with no kill at a write changes no answer, refusal or
+  record, and not the memory needed.
 - That the data file itself bears out the switches, before any recovery: without steal after every
   write, and with force after every commit and a power cut.
 - That the writes and syncs shown for a run and for its recovery are the calls that the disk got, in

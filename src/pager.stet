@@ -344,8 +344,37 @@ fn Pager.steal(edit self, number: page.Number, reason: event.Reason) {
   @overwrite(number, reason)
 }
 
+spec fn Pager.may_flush(self, state: pool.State) -> Bool {
+  state is :logged(_) or (state is :unfinished(_) and @policy.steals)
+}
+
 // Brings the data file's copy of the page up to date from memory, if the policy allows that.
 pub fn Pager.flush(edit self, number: page.Number) {
+  // A changed page is written and then counts as saved, unless that takes a steal that's forbidden.
+  claim if succeeds and (old @pool).frames.get(number) is some(was) and @may_flush(was.state) {
+    has_written(number, was.image) and @pool.frames.get(number)?.state is some(:saved)
+  }
+
+  // Any other flush does nothing.
+  claim if not ((old @pool).frames.get(number) is some(was) and @may_flush(was.state)) {
+    succeeds and identical(@pool, old @pool) and Drive.write never called
+  }
+
+  // An abort will undo an unfinished page that was written, and a commit can pass it by.
+  claim if succeeds and @policy.steals and (old @pool).is_unfinished(number) {
+    @transaction is some(open)
+      and open.stolen.has(number)
+      and (@policy.forces or has_logged(open.number, number, old @pool.frames[number].image))
+  }
+
+  // Memory holds the same pages, in the same order of use, and no more of it is needed.
+  claim @pool.has_images_of(old @pool), @pages_needed == old @pages_needed
+  claim every held: page.Number {
+    @pool.frames.get(held)?.last_used == (old @pool).frames.get(held)?.last_used
+  }
+
+  claim Drive.read never called, Drive.sync(_, :data) never called, Drive.empty never called
+
   frame = @pool.frames.get(number) else return
   match frame.state {
     :saved => {}
