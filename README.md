@@ -150,57 +150,67 @@ The exit code is 1 if `run` refused a transaction, 2 for a mistake in the comman
 if the store is damaged or in use, or can't be created, or a file can't be written.
 
 ## How far to trust it
-The proofs are about which writes and syncs are made, and in what order. None of them is about a
-crash itself, or about the bytes that stand for a page or a log record. Both the proofs and the tests
-are about full recovery, unless they say otherwise.
+The proofs are about which pages are written, logged and synced, and in what order. None of them is
+about a crash itself, or about the bytes that stand for a page or a log record. They also take the
+pages as given: that each line of a script asks for the right work, on the right pages, is only
+tested. Both the proofs and the tests are about full recovery, unless they say otherwise.
+
+Below, a page in memory is *unfinished* if the open transaction has changed it since it was last read
+or written. It's *log-only* if it has a committed change that's in the log but not in the data file.
+The proofs go by the engine's own marks for these. That an abort leaves the right pages in memory,
+with the right marks, is only tested.
 
 **Proved**
 - **What's logged.** Only a policy that steals logs old pages, only one that doesn't force logs new
   pages, and shadow paging logs nothing. Only a commit logs a commit record.
-- **Memory.** The pool never holds more pages than it's allowed. A page that's changed is marked
-  unfinished, and without steal it doesn't leave memory to make room. A page is refused room only if
-  memory is full of such pages, and then exactly those are named.
-- **Making room.** A page that's marked as unfinished, or as being only in the log, is written to
-  the data file before it leaves memory to make room. Without force, an unfinished one is logged too.
-- **A flush** writes a page in memory that's marked as being only in the log, or with steal as
-  unfinished, and otherwise writes nothing. An unfinished one is then marked for an abort to undo, and
+- **Memory.** A page that's changed is marked unfinished, and without steal it doesn't leave memory to
+  make room. A transaction is refused only if memory is full of such pages, and then exactly those are
+  named.
+- **Making room.** An unfinished or log-only page is written to the data file before it leaves memory
+  to make room. Without force, an unfinished one is logged too.
+- **A flush** writes its page if that's log-only, or if it's unfinished and the policy steals. In any
+  other case it does nothing. An unfinished page that it writes is marked for an abort to undo, and
   without force it's logged too. A flush reads nothing, doesn't sync the data file or empty the log, and
-  leaves the same pages in memory, in the same order of use. Reading N from the script is only tested.
-- **The log comes first.** With steal, a transaction's first change to a page logs what that held.
-  The log is synced past that record before a page that's marked unfinished replaces it.
-- **A commit** of any change under a log writes its commit record. Before that, every unfinished page
-  in memory is written (force) or logged (no-force), and with force, the data file is then synced.
-  The log is synced after the record, and only then does the script's line count as committed.
+  leaves the same pages in memory, in the same order of use. That it writes no other page along with
+  its own is only tested.
+- **The log comes first.** With steal, a transaction's first change to a page logs the old page. That
+  record is synced before the unfinished page is written to the data file.
+- **A commit with a log,** if it changed anything, first saves every unfinished page: with force it
+  writes them and syncs the data file, and without force it logs them. Then it logs its commit record
+  and syncs the log. Only after that is the transaction acknowledged.
 - **A shadow commit** writes every unfinished page to a place of its own that the current table
   doesn't name, and syncs them. Then it writes and syncs a table that names those places and moves no
   other page. That recovery takes the newest whole table is only tested.
-- **An abort** of any change under steal logs its abort record. Before that, each stolen page's old
-  version is copied back from the log, and synced. Restoring the pages in memory is only tested.
-- **Recovery** picks, of the records that it read, exactly the new pages of committed transactions
-  for redo, in order, and exactly the old pages of unfinished ones for undo. It copies each of those,
-  and no other, to the data file before it empties the log. Reading the log, and the order of the
-  copying, are only tested.
-- **Leaving out a part.** A recovery copies no page of a part that it's told to leave out, and that
-  excuses it from nothing else. Without steal, leaving out undo skips no page, and with force, nor
-  does leaving out redo. Only `compare` and `sweep` ever leave out a part.
-- **An outcome** is the first word that fits the records that were found, given the changes that each
-  commit made. Collecting those from the run, and which transaction `keeps` names, are only tested.
-- **The log is only emptied** when all that was written to the data file has been synced. A checkpoint
-  first writes each page that's marked as being only in the log. That a page keeps this mark through
-  an abort is only tested, as is the syncing of what an earlier run left in the files.
-- **`create`**, in a folder that was already there, makes files only after it has found that empty,
-  and only under names that are free. Making a missing folder is only tested.
+- **An abort with steal,** if anything was changed, copies each stolen page's old version from the log
+  to the data file, and syncs them. Then it logs its abort record.
+- **Recovery from a log** redoes the new pages of committed transactions, and undoes unfinished ones
+  with their old pages. It copies all of those, and no others, to the data file before it empties the
+  log. That opening a store runs recovery at all is only tested, as are reading the log and the order
+  of the copying.
+- **Leaving out a part.** A recovery that's told to leave out undo or redo copies no page for that
+  part, and still does all of the other. Only `compare` and `sweep` ever leave out a part.
+- **An outcome** is the first word that fits, given the records afterwards, each commit's changes and
+  the line that was killed. Collecting those, and which transaction `keeps` names, are only tested.
+- **The log is only emptied** when all that this run wrote to the data file has been synced. Before a
+  checkpoint empties it, every log-only page is written. Syncing what an earlier run left in the files
+  is only tested.
+- **`create`** only fills a folder after it has found it empty, and only uses names that are free.
+  Telling an existing folder from a missing one, and making a missing one, are only tested.
 
 **Checked by the compiler:** once a store has been created, its files are only written through
 drive.stet, and its pages only by the four functions that src/main.stet lists. Only a checkpoint or a
 recovery empties the log. The exception is the copy that a sweep recovers, which replica.stet writes.
 No command but `sweep` can turn the disk's syncs off.
 
-**Checked at run time:** the pool has room each time that a page is added, and each page, log record
-and page table has the right checksum.
+**Checked at run time**
+- Memory never holds more pages than you allowed. That's checked each time that a page is added.
+- A policy that doesn't steal needs no undo, and one that forces needs no redo, so leaving those out
+  skips no page. Every recovery from a log checks that, and otherwise reports the store as damaged.
+- Each page, log record and page table has a checksum, which is checked when it's read.
 
-**Not promised:** the promises are about crashes. If a store's file is cut or zeroed from outside, you
-can lose acknowledged records, or see part of a transaction, with no warning.
+**Not promised:** the promises are about crashes. If a store's file is cut or zeroed from outside, or
+even one bit changes in the log's last records, you can lose acknowledged records, or see part of a
+transaction, with no warning.
 
 **Only tested**
 - That acknowledged transactions survive and partial ones never show. Under each policy, a fixed
