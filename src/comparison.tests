@@ -1,4 +1,5 @@
 import ./policy { all_policies }
+import ./script { Line }
 import ./session { Outcome }
 
 // A value can be any text, so only the quotes keep it from being read as the program's own words.
@@ -28,4 +29,48 @@ test "a record's cell is in quotes just if the record is there" (value: Text) {
   var table = Table { trials }
   table.add_records()
   expect table.rows.last() is some([_, kept, lost]) and is_quoted(kept) and not is_quoted(lost)
+}
+
+// Each kind of character, with what a table shows for it and how many columns that takes.
+table Symbol | raw: Str           | shown: Str         | columns: Int {
+  letter     | "x"                | "x"                | 1
+  wide       | "日"               | "日"               | 2
+  accented   | "e\u{301}"         | "e\u{301}"         | 1
+  emoji      | "\u{2764}\u{fe0f}" | "\u{2764}\u{fe0f}" | 2
+  tab        | "\t"               | "�"                | 1
+  null       | "\u{0}"            | "�"                | 1
+  escape     | "\u{1b}"           | "�"                | 1
+  next_line  | "\u{85}"           | "�"                | 1
+  separator  | "\u{2028}"         | "�"                | 1
+  override   | "\u{202e}"         | "�"                | 1
+  isolate    | "\u{2066}"         | "�"                | 1
+  mark       | "\u{200e}"         | ""                 | 0
+}
+
+type Repeats = Int where 1 <= it <= 15
+
+fn plain_cut(symbols: [Symbol]) -> Text {
+  var kept = copy symbols, ending = ""
+  while kept.sum(symbol => symbol.columns) + ending.char_count() > 24 {
+    _ = kept.pop()
+    ending = "…"
+  }
+
+  kept.map(symbol => symbol.shown).join("") + ending
+}
+
+test "a key, a value, an answer and a line show all that fits in 24 columns, and no more" (
+  runs: List<(Symbol, Repeats)>,
+) {
+  symbols = [Symbol.letter] + runs.flat_map(((symbol, count)) => List.filled(count, symbol))
+  text = symbols.map(symbol => symbol.raw).join("")
+  line = Line { number: 7, text, statement: :get(text) }
+  var trial = trial_leaving(Map.of_pairs([(text, text)]))
+  trial.steps = [Step { line, events: [], outcome: :found(text, text) }]
+
+  rows =
+    render([trial], 1, none, is_summary: false).lines().map(row => row.words().list().join(" "))
+  cut = plain_cut(symbols)
+  expect rows.has("7 {cut} => \"{cut}\"")
+  expect rows.has("{cut} \"{cut}\"")
 }
