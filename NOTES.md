@@ -32,6 +32,8 @@ stores of their own.
     `compare --without` for a script killed at that point.
 13. A script with no `flush` pays nothing for that statement.
 14. A flush never changes what a `get` answers, or the memory that a policy needs.
+15. No key, value or line takes more than 24 columns in a comparison's table, quotes and line numbers
+    aside, whatever characters it has.
 
 ## Other rules
 - Transactions run one at a time.
@@ -59,7 +61,8 @@ stores of their own.
 - "Memory needed" is the least with which the policy would refuse nothing if the script's kill at a
   write weren't there, whatever `--memory` says. A plain `kill` still ends the script. It's 0 if the
   script uses no page. Finding it takes a policy one more run at most, with no limit on memory.
-- A comparison shows values in quotes, and cuts keys, values and lines at 24 columns, with a `…`.
+- A comparison shows values in quotes, and cuts keys, values and lines at 24 columns, with a `…`. A
+  control character shows as `�` and takes one of them, and an invisible direction mark is left out.
 - An outcome goes by the records alone. So a recovery that leaves out a part is `safe` if the records
   happen to be right, and `lost` if they happen to be those of an earlier commit.
 - `--without` changes only the steps `unfinished: undo` and `committed: redo`. A transaction that

@@ -42,7 +42,11 @@ pub fn heading(title: Str, policies: [Policy]) -> List<List<Text>> {
   [names, switches]
 }
 
-fn shorten(text: Str) -> Text { unicode.truncate(text, text_width) }
+// A table replaces some characters and drops others, so it's what it would show that's cut.
+fn shorten(text: Str) -> Text {
+  shown = unicode.format_table([[text]], [])
+  unicode.truncate(shown.trim_suffix("\n"), text_width)
+}
 
 // The quotes tell a value such as "absent" from the table's own words.
 fn quote(value: Str) -> Text { "\"{shorten(value)}\"" }
