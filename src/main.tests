@@ -1080,3 +1080,11 @@ test "tabs and other control characters count toward the 24 columns" with scenar
     expect run_command("compare -", source) == CommandResult { stdout: expected }
   })
 }
+
+test "a page that recovery writes twice is repaired once" with scenarios {
+  with_tool(() => {
+    output = run_command("compare - --summary", transfer).stdout
+    expect row(output, "pages repaired") == ["0", "3", "2", "3"]
+    expect row(output, "writes to repair them") == ["0", "3", "2", "5"]
+  })
+}
