@@ -1,6 +1,13 @@
+import io
+import sim
+import system { FakeDisk }
+import unix { FakeProcess }
 import ./policy { all_policies }
 import ./script { Line }
 import ./session { Outcome }
+import ./workload { Memory, Workload, lines_of }
+
+with Fs, Disk, FileInfo, FileControl = FakeDisk.new(), Process = FakeProcess.new()
 
 // A value can be any text, so only the quotes keep it from being read as the program's own words.
 fn is_quoted(cell: Str) -> Bool {
@@ -47,6 +54,11 @@ table Symbol | raw: Str           | shown: Str         | columns: Int {
   mark       | "\u{200e}"         | ""                 | 0
 }
 
+// The rows that are printed for one policy, with one space between their words.
+fn printed_rows(trial: Trial, is_summary: Bool = false) -> List<Text> {
+  render([trial], 1, none, is_summary).lines().map(row => row.words().list().join(" "))
+}
+
 type Repeats = Int where 1 <= it <= 15
 
 fn plain_cut(symbols: [Symbol]) -> Text {
@@ -68,9 +80,29 @@ test "a key, a value, an answer and a line show all that fits in 24 columns, and
   var trial = trial_leaving(Map.of_pairs([(text, text)]))
   trial.steps = [Step { line, events: [], outcome: :found(text, text) }]
 
-  rows =
-    render([trial], 1, none, is_summary: false).lines().map(row => row.words().list().join(" "))
+  rows = printed_rows(trial)
   cut = plain_cut(symbols)
   expect rows.has("7 {cut} => \"{cut}\"")
   expect rows.has("{cut} \"{cut}\"")
+}
+
+test "the counts of repairs agree with the recovery steps that are shown" (
+  workload: Workload,
+  memory: Memory,
+) {
+  set_time_limit(120s)
+  var lines = lines_of(workload)
+  kill = sim.one_of(["kill", "kill after write 3", "kill during write 3"])
+  lines.insert(lines.size - Sim.below(3), kill)
+  without = sim.one_of([none, some(Omission.undo), some(Omission.redo)])
+  io.make_folders("scratch")
+  tried = trial.run("scratch", each(all_policies), script.parse(lines.join("\n")), memory, without)
+
+  rows = printed_rows(tried)
+  start = rows.find_where(row => row.starts_with("RECOVERY")) else panic("it's always there")
+  written = rows[start..].filter_map(row => (try row.cut_text("write page ").1).cut(' ').0.to_int())
+  for shown in [rows, printed_rows(tried, is_summary: true)] {
+    expect shown.has("pages repaired {Set.of(written).size}")
+    expect shown.has("writes to repair them {written.size}")
+  }
 }
