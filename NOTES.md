@@ -34,6 +34,7 @@ stores of their own.
 14. A flush never changes what a `get` answers, or the memory that a policy needs.
 15. No key, value or line takes more than 24 columns in a comparison's table, quotes and line numbers
     aside, whatever characters it has.
+16. `pages repaired` and `writes to repair them` agree with the recovery steps that I'm shown.
 
 ## Other rules
 - Transactions run one at a time.

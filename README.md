@@ -111,6 +111,9 @@ only the totals. Next, give them the memory that they need, or tear a write in t
 The figure doesn't depend on `--memory`, and can be above it in a run that was killed before any
 refusal.
 
+"Pages repaired" is how many different pages recovery wrote, and "writes to repair them" counts each
+of those writes. In the example, the undo+redo log takes five writes to repair three pages.
+
 ## Scripts
 A script has one statement on each line, and at most one kill point. A line that starts with `#` is a
 comment. Pass `-` to read a script from standard input.

@@ -54,6 +54,7 @@ steps                      use table-b (version 1)     scan 2 log records       
                                                        sync log                                              empty log
                                                                                                              sync log
 pages repaired             0                           2                          0                          2
+writes to repair them      0                           2                          0                          2
 records afterwards         5                           5                          5                          5
 
 RECORDS AFTERWARDS         SHADOW PAGES                UNDO LOG                   REDO LOG                   UNDO+REDO LOG

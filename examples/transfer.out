@@ -68,7 +68,8 @@ steps                      use table-a (version 2)  scan 6 log records    scan 3
                                                     sync log                                         sync data
                                                                                                      empty log
                                                                                                      sync log
-pages repaired             0                        3                     2                          5
+pages repaired             0                        3                     2                          3
+writes to repair them      0                        3                     2                          5
 records afterwards         5                        5                     5                          5
 
 RECORDS AFTERWARDS         SHADOW PAGES             UNDO LOG              REDO LOG                   UNDO+REDO LOG

@@ -97,7 +97,8 @@ fn Table.add_recovery(edit self, is_summary: Bool) {
     })
   }
 
-  @add_count("pages repaired", trial => trial.recovery_cost(:pages_written))
+  @add_count("pages repaired", trial => Set.of(trial.repairs()).size)
+  @add_count("writes to repair them", trial => trial.repairs().size)
   @add("records afterwards", trial => [trial.records?.size.with_commas() else "?"])
 }
 

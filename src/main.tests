@@ -241,7 +241,8 @@ test "a kill at a write doesn't lower the memory needed" with scenarios {
 
       RECOVERY                   SHADOW PAGES     UNDO LOG      REDO LOG            UNDO+REDO LOG
                                  no-steal, force  steal, force  no-steal, no-force  steal, no-force
-      pages repaired             0                1             2                   3
+      pages repaired             0                1             2                   2
+      writes to repair them      0                1             2                   3
       records afterwards         5                5             5                   5
 
       REFUSALS
@@ -275,6 +276,7 @@ test "the memory needed is one that refuses nothing" with scenarios {
       RECOVERY                   SHADOW PAGES     UNDO LOG      REDO LOG            UNDO+REDO LOG
                                  no-steal, force  steal, force  no-steal, no-force  steal, no-force
       pages repaired             0                1             2                   3
+      writes to repair them      0                1             2                   3
       records afterwards         8                8             8                   8
 
       REFUSALS
@@ -310,6 +312,7 @@ test "a run that's killed before any refusal can need more memory than it had" w
       RECOVERY                   SHADOW PAGES     UNDO LOG      REDO LOG            UNDO+REDO LOG
                                  no-steal, force  steal, force  no-steal, no-force  steal, no-force
       pages repaired             0                1             0                   1
+      writes to repair them      0                1             0                   1
       records afterwards         0                0             0                   0
 
       """
@@ -340,6 +343,7 @@ test "the lines after a plain kill need no memory" with scenarios {
       RECOVERY                   SHADOW PAGES     UNDO LOG      REDO LOG            UNDO+REDO LOG
                                  no-steal, force  steal, force  no-steal, no-force  steal, no-force
       pages repaired             0                0             1                   1
+      writes to repair them      0                0             1                   1
       records afterwards         1                1             1                   1
 
       """
@@ -449,6 +453,7 @@ test "without undo, a stolen page shows half of a transfer" with scenarios {
                                                           empty log                                          empty log
                                                           sync log                                           sync log
       pages repaired             0                        0                       0                          0
+      writes to repair them      0                        0                       0                          0
       records afterwards         5                        5                       5                          5
       outcome                    safe                     partial                 safe                       partial
 
@@ -495,6 +500,7 @@ test "without redo, only the pages that were evicted show their commits" with sc
       RECOVERY                   SHADOW PAGES     UNDO LOG      REDO LOG            UNDO+REDO LOG
                                  no-steal, force  steal, force  no-steal, no-force  steal, no-force
       pages repaired             0                0             0                   0
+      writes to repair them      0                0             0                   0
       records afterwards         9                9             5                   5
       outcome                    safe             safe          partial             partial
 
@@ -551,6 +557,7 @@ test "without either, a torn page is unreadable and a logged commit is lost" wit
                                                              sync log                   sync log                empty log
                                                                                                                 sync log
       pages repaired             0                           0                          0                       0
+      writes to repair them      0                           0                          0                       0
       records afterwards         1                           ?                          0                       0
       outcome                    safe                        unreadable                 lost                    lost
 
@@ -897,6 +904,7 @@ test "without redo, a flush of one page shows half of a transfer" with scenarios
                                                           empty log             empty log                  empty log
                                                           sync log              sync log                   sync log
       pages repaired             0                        0                     0                          0
+      writes to repair them      0                        0                     0                          0
       records afterwards         5                        5                     5                          5
       outcome                    safe                     safe                  partial                    partial
 
@@ -979,6 +987,7 @@ test "a flush counts in the costs, and its page isn't written twice" with scenar
       RECOVERY                   SHADOW PAGES     UNDO LOG      REDO LOG            UNDO+REDO LOG
                                  no-steal, force  steal, force  no-steal, no-force  steal, no-force
       pages repaired             0                0             0                   0
+      writes to repair them      0                0             0                   0
       records afterwards         5                5             5                   5
 
       """
@@ -1009,7 +1018,8 @@ test "a flush in a refused transaction costs nothing" with scenarios {
 
       RECOVERY                   SHADOW PAGES     UNDO LOG      REDO LOG            UNDO+REDO LOG
                                  no-steal, force  steal, force  no-steal, no-force  steal, no-force
-      pages repaired             0                0             1                   3
+      pages repaired             0                0             1                   2
+      writes to repair them      0                0             1                   3
       records afterwards         4                5             4                   5
 
       REFUSALS
@@ -1068,6 +1078,7 @@ test "tabs and other control characters count toward the 24 columns" with scenar
                                                                                                 empty log                      empty log
                                                                                                 sync log                       sync log
       pages repaired              0                              0                              1                              1
+      writes to repair them       0                              0                              1                              1
       records afterwards          3                              3                              3                              3
 
       RECORDS AFTERWARDS          SHADOW PAGES                   UNDO LOG                       REDO LOG                       UNDO+REDO LOG

@@ -3,6 +3,7 @@ import ./aftermath
 import ./event { Event }
 import ./folder
 import ./history { History, Outcome, Records }
+import ./page
 import ./policy { Policy }
 import ./pool { Capacity }
 import ./recovery { Omission }
@@ -92,6 +93,10 @@ pub fn Trial.cost(self, measure: Measure) -> Int {
   @steps.sum(step => step.events.sum(happened => measure.of(happened)))
 }
 
-pub fn Trial.recovery_cost(self, measure: Measure) -> Int {
-  @recovery_steps.sum(happened => measure.of(happened))
+// The page that each of recovery's writes went to. Redo and undo can write one several times.
+pub fn Trial.repairs(self) -> List<page.Number> {
+  @recovery_steps.filter_map(happened => {
+    :wrote(:page(number, _), _) = happened else return none
+    number
+  })
 }
