@@ -1099,3 +1099,34 @@ test "a page that recovery writes twice is repaired once" with scenarios {
     expect row(output, "writes to repair them") == ["0", "3", "2", "5"]
   })
 }
+
+test "a flush that takes steal shows that its page is held, and is no kill point" with scenarios {
+  with_store(Policy { steals: false, forces: false }, () => {
+    source = "begin\nput a 1\ncommit\nbegin\nput a 2\nkill after write 1\nflush page 0\n"
+      + "flush page 1\ncommit\n"
+    traced = """
+      recovery: redo log (no-steal, no-force)
+        nothing to do
+      1: begin
+      2: put a 1
+      3: commit
+        log T1 new page 0
+        log T1 commit
+        sync log
+      T1 committed
+      4: begin
+      5: put a 2
+      6: kill after write 1
+      7: flush page 0
+        hold page 0 (no-steal)
+      8: flush page 1
+      9: commit
+        log T2 new page 0
+      killed at line 9
+
+      """
+    expect run_command("run s - --trace", source) == CommandResult { stdout: traced }
+    expect run_command("run s -", "get a\nbegin\nput a 3\nflush page 0\nabort\nget a\n")
+      == CommandResult { stdout: "a = 1\nT1 aborted\na = 1\n" }
+  })
+}
