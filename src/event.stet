@@ -28,6 +28,7 @@ pub table Verdict | description: Str {
 pub type Event =
   | read_page(page.Number)
   | reloaded(page.Number)  // A rollback read the committed page from the log.
+  | held(page.Number)      // A flush couldn't write the page, as that would have been a steal.
   | wrote(write: Write, bytes: Size)
   | tore(write: Write, bytes: Size)  // The kill came when only these bytes had been written.
   | synced(StoreFile)
@@ -50,6 +51,7 @@ pub fn Event.describe(self) -> Text {
   match self {
     :read_page(number) => "read page {number}"
     :reloaded(number) => "reload page {number} (log)"
+    :held(number) => "hold page {number} (no-steal)"
     :wrote(write, _) => write.describe()
     :tore(write, _) => "TORN {write.describe()}"
     :synced(file) => "sync {file.file_name}"

@@ -355,10 +355,14 @@ pub fn Pager.flush(edit self, number: page.Number) {
     has_written(number, was.image) and @pool.frames.get(number)?.state is some(:saved)
   }
 
-  // Any other flush does nothing.
+  // Any other flush writes nothing.
   claim if not ((old @pool).frames.get(number) is some(was) and @may_flush(was.state)) {
     succeeds and identical(@pool, old @pool) and Drive.write never called
   }
+
+  // It says that it holds the page just if the lack of steal is what stops it.
+  claim (any Drive.note(_, noted) returned _ { noted == :held(number) })
+    == (not @policy.steals and (old @pool).is_unfinished(number))
 
   // An abort will undo an unfinished page that was written, and a commit can pass it by.
   claim if succeeds and @policy.steals and (old @pool).is_unfinished(number) {

@@ -83,7 +83,7 @@ fn Measure.of(self, happened: Event) -> Int {
     }
     :read_page(_) | :reloaded(_) => if self is :pages_read { 1 } else { 0 }
     :synced(_) => if self is :syncs { 1 } else { 0 }
-    :emptied(_) | :copied(_) => 0
+    :held(_) | :emptied(_) | :copied(_) => 0
     :scanned_log(_) | :ignored_torn_record | :judged(_, _) | :chose_table(_, _) => 0
   }
 }

@@ -155,6 +155,37 @@ test "flushes change no answer, no refusal, no record and no memory needed" (
   expect flushed.records == plain.records and flushed.pages_needed == plain.pages_needed
 }
 
+// With room for every page, each policy changes the same ones, and the undo log shows which.
+test "a flush shows a hold just if it takes steal, and that costs nothing" (workload: Workload) {
+  set_time_limit(120s)
+  policy = each(all_policies)
+  var lines = List<Text>(), changed = Set<page.Number>()
+  for line in lines_of(workload) { lines.append([line, "flush page 0", "flush page 1"]) }
+  trial = try_script(policy, lines.join("\n"), 99)
+  undo_log = try_script(Policy { steals: true, forces: true }, lines.join("\n"), 99)
+  for index, step in trial.steps {
+    if step.outcome is :committed(_) | :aborted(_) { changed = Set() }
+    for happened in undo_log.steps[index].events {
+      if happened is :wrote(:log(entry), _) and entry.kind is :old_page(number) {
+        changed.add(number)
+      }
+    }
+
+    shown = step.events.map(happened => happened.describe())
+    if step.line?.statement is some(:flush(some(number)))
+        and changed.has(number)
+        and not policy.steals {
+      expect shown == ["hold page {number} (no-steal)"]
+      lines[index] = ""
+    } else {
+      expect not shown.any(text => text.starts_with("hold"))
+    }
+  }
+
+  without_holds = try_script(policy, lines.join("\n"), 99)
+  for measure in Measure.all { expect trial.cost(measure) == without_holds.cost(measure) }
+}
+
 test "the costs that are shown are the calls that the disk got" {
   policy = each(all_policies)
   folder.create("store", policy)
