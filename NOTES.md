@@ -1,11 +1,5 @@
 # Notes
 
-## Open question
-- What should `flush` do with a page that the open transaction has changed, when steal is off? Its
-  ticket says to write the page, but rule 3 forbids that, and those policies have no undo to take it
-  back after a crash. For now the flush does nothing there, and isn't a mistake or a refusal. That's
-  so even if the page also has a committed change that the data file lacks, since a flush reads nothing.
-
 ## Rules that must always hold
 Rules 1 and 2 are about full recovery. `compare --without` and `sweep` break them on purpose, in
 stores of their own.
@@ -48,6 +42,8 @@ stores of their own.
 - With steal, flushing a page that the open transaction has changed steals it, with the same log
   records and log sync as when it's evicted. The commit doesn't write or log it again unless it has
   changed since, and an abort undoes it in the data file and drops it from memory.
+- Without steal, that flush holds the page even if it also has a committed change that the data file
+  lacks, since a flush reads nothing. Each such flush shows the hold again.
 - A page that an abort reloads from the log still counts as changed, so a flush writes it.
 - The N of `flush page N` has no upper limit, and may start with `+`, as a kill's may.
 - A record takes one of a page's four slots for about every 1,000 bytes, and new ones take the lowest

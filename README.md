@@ -132,8 +132,9 @@ comment. Pass `-` to read a script from standard input.
 A flush may stand wherever a `get` may. The page stays in memory, and the log keeps its records, so
 redo may write the page again. A flush does nothing if the page isn't in memory, or hasn't changed
 since it was last read or written. If the open transaction has changed the page, a flush steals it, so
-the log is written and synced first, as for an eviction. **Without steal, that flush does nothing,** as
-no undo could take it back.
+the log is written and synced first, as for an eviction. **Without steal, that flush writes nothing,** as
+no undo could take it back. `compare` and `run --trace` show `hold page 0 (no-steal)` in place of the
+write. A hold is no mistake or refusal, costs nothing and is no kill point.
 
 ## Keep a store
 
@@ -172,10 +173,11 @@ with the right marks, is only tested.
 - **Making room.** An unfinished or log-only page is written to the data file before it leaves memory
   to make room. Without force, an unfinished one is logged too.
 - **A flush** writes its page if that's log-only, or if it's unfinished and the policy steals. In any
-  other case it does nothing. An unfinished page that it writes is marked for an abort to undo, and
+  other case it writes nothing. An unfinished page that it writes is marked for an abort to undo, and
   without force it's logged too. A flush reads nothing, doesn't sync the data file or empty the log, and
-  leaves the same pages in memory, in the same order of use. That it writes no other page along with
-  its own is only tested.
+  leaves the same pages in memory, in the same order of use. It notes a hold of its page just if that's
+  unfinished and the policy doesn't steal. That the hold is then shown, and costs nothing, is only
+  tested, as is that a flush writes no other page along with its own.
 - **The log comes first.** With steal, a transaction's first change to a page logs the old page. That
   record is synced before the unfinished page is written to the data file.
 - **A commit with a log,** if it changed anything, first saves every unfinished page: with force it

@@ -384,7 +384,8 @@ pub fn Pager.flush(edit self, number: page.Number) {
     :saved => {}
     :logged(_) => @write_back(number, :flush)
     // Without steal, nothing could undo the write after a crash.
-    :unfinished(_) => if @policy.steals { @steal(number, :flush) }
+    :unfinished(_) if not @policy.steals => @drive.note(:held(number))
+    :unfinished(_) => @steal(number, :flush)
   }
 }
 

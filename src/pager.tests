@@ -174,10 +174,11 @@ test "with steal, a flush of an unfinished page syncs the log first" {
 }
 
 test "without steal, a flush leaves an unfinished page to its commit" {
-  expect flush_then_commit(redo_log) == ("", "log T2 new page 0, log T2 commit, sync log")
+  held = "hold page 0 (no-steal), hold page 0 (no-steal)"
+  expect flush_then_commit(redo_log) == (held, "log T2 new page 0, log T2 commit, sync log")
   io.remove_tree("store")
   expect flush_then_commit(shadow_pages)
-    == ("", "write page 0 (shadow), sync data, write page table, sync table-a, empty table-b")
+    == (held, "write page 0 (shadow), sync data, write page table, sync table-a, empty table-b")
 }
 
 test "a flush writes the committed page that an abort reloaded" {
