@@ -1130,3 +1130,196 @@ test "a flush that takes steal shows that its page is held, and is no kill point
       == CommandResult { stdout: "a = 1\nT1 aborted\na = 1\n" }
   })
 }
+
+test "values that differ past the cut are listed in full" with scenarios {
+  with_tool(() => {
+    source = "begin\nput acct name=Ann_Smith_of_London balance=100\n"
+      + "put note the same long text under every policy\ncommit\ncheckpoint\n"
+      + "begin\nput acct name=Ann_Smith_of_London balance=70\nflush page 0\nkill\n"
+    expected = """
+      Each policy has 2 pages of memory.
+      Recovery leaves out undo.
+
+      SCRIPT                      SHADOW PAGES                UNDO LOG                    REDO LOG                    UNDO+REDO LOG
+                                  no-steal, force             steal, force                no-steal, no-force          steal, no-force
+      1 begin
+      2 put acct name=Ann_Smith…                              log T1 old page 0                                       log T1 old page 0
+      3 put note the same long …
+      4 commit                    write page 0 (shadow)       sync log                    log T1 new page 0           log T1 new page 0
+                                  sync data                   write page 0 (force)        log T1 commit               log T1 commit
+                                  write page table            sync data                   sync log                    sync log
+                                  sync table-b                log T1 commit               => T1 committed             => T1 committed
+                                  empty table-a               sync log
+                                  => T1 committed             => T1 committed
+      5 checkpoint                                            empty log                   write page 0 (checkpoint)   write page 0 (checkpoint)
+                                                              sync log                    sync data                   sync data
+                                                                                          empty log                   empty log
+                                                                                          sync log                    sync log
+      6 begin
+      7 put acct name=Ann_Smith…                              log T2 old page 0                                       log T2 old page 0
+      8 flush page 0              hold page 0 (no-steal)      sync log                    hold page 0 (no-steal)      log T2 new page 0
+                                                              write page 0 (flush)                                    sync log
+                                                                                                                      write page 0 (flush)
+      9 kill                      => KILLED                   => KILLED                   => KILLED                   => KILLED
+
+      COST OF THE RUN             SHADOW PAGES                UNDO LOG                    REDO LOG                    UNDO+REDO LOG
+                                  no-steal, force             steal, force                no-steal, no-force          steal, no-force
+      commits acknowledged        1                           1                           1                           1
+      transactions refused        0                           0                           0                           0
+      memory needed (pages)       1                           1                           1                           1
+      pages read                  0                           0                           0                           0
+      data pages written          1                           2                           1                           2
+      old pages logged (undo)     0                           2                           0                           2
+      new pages logged (redo)     0                           0                           1                           2
+      commits and aborts logged   0                           1                           1                           1
+      page tables written         1                           0                           0                           0
+      bytes written               4,117                       8,411                       4,283                       8,723
+      syncs                       2                           5                           3                           4
+
+      RECOVERY                    SHADOW PAGES                UNDO LOG                    REDO LOG                    UNDO+REDO LOG
+                                  no-steal, force             steal, force                no-steal, no-force          steal, no-force
+      steps                       use table-b (version 1)     scan 1 log record           none                        scan 2 log records
+                                                              T2 unfinished: no undo                                  T2 unfinished: no undo
+                                                              empty log                                               empty log
+                                                              sync log                                                sync log
+      pages repaired              0                           0                           0                           0
+      writes to repair them       0                           0                           0                           0
+      records afterwards          2                           2                           2                           2
+      outcome                     safe                        partial                     safe                        partial
+
+      RECORDS AFTERWARDS          SHADOW PAGES                UNDO LOG                    REDO LOG                    UNDO+REDO LOG
+                                  no-steal, force             steal, force                no-steal, no-force          steal, no-force
+      acct                        "name=Ann_Smith_of_Londo…"  "name=Ann_Smith_of_Londo…"  "name=Ann_Smith_of_Londo…"  "name=Ann_Smith_of_Londo…"
+      note                        "the same long text unde…"  "the same long text unde…"  "the same long text unde…"  "the same long text unde…"
+
+      IN FULL
+      shadow pages: acct = name=Ann_Smith_of_London balance=100
+      undo log: acct = name=Ann_Smith_of_London balance=70
+      redo log: acct = name=Ann_Smith_of_London balance=100
+      undo+redo log: acct = name=Ann_Smith_of_London balance=70
+
+      """
+    expect run_command("compare - --without undo", source) == CommandResult { stdout: expected }
+  })
+}
+
+test "keys that differ past the cut are listed in full, before the refusals" with scenarios {
+  with_tool(() => {
+    source = "begin\nput customer/2027/january/account/1 10\nput b 1\nput c 1\nput d 1\ncommit\n"
+      + "begin\nput b 2\nput customer/2027/january/account/2 20\ncommit\nkill\n"
+    expected = """
+      Each policy has 1 page of memory.
+
+      SCRIPT                      SHADOW PAGES             UNDO LOG              REDO LOG             UNDO+REDO LOG
+                                  no-steal, force          steal, force          no-steal, no-force   steal, no-force
+      1 begin
+      2 put customer/2027/janua…                           log T1 old page 0                          log T1 old page 0
+      3 put b 1
+      4 put c 1
+      5 put d 1
+      6 commit                    write page 0 (shadow)    sync log              log T1 new page 0    log T1 new page 0
+                                  sync data                write page 0 (force)  log T1 commit        log T1 commit
+                                  write page table         sync data             sync log             sync log
+                                  sync table-b             log T1 commit         => T1 committed      => T1 committed
+                                  empty table-a            sync log
+                                  => T1 committed          => T1 committed
+      7 begin
+      8 put b 2                                            log T2 old page 0                          log T2 old page 0
+      9 put customer/2027/janua…  => T2 REFUSED            sync log              reload page 0 (log)  log T2 new page 0
+                                                           write page 0 (steal)  => T2 REFUSED        sync log
+                                                           log T2 old page 1                          write page 0 (steal)
+                                                                                                      log T2 old page 1
+      10 commit                   (skipped)                sync log              (skipped)            log T2 new page 1
+                                                           write page 1 (force)                       log T2 commit
+                                                           sync data                                  sync log
+                                                           log T2 commit                              => T2 committed
+                                                           sync log
+                                                           => T2 committed
+      11 kill                     => KILLED                => KILLED             => KILLED            => KILLED
+
+      COST OF THE RUN             SHADOW PAGES             UNDO LOG              REDO LOG             UNDO+REDO LOG
+                                  no-steal, force          steal, force          no-steal, no-force   steal, no-force
+      commits acknowledged        1                        2                     1                    2
+      transactions refused        1                        0                     1                    0
+      memory needed (pages)       2                        1                     2                    1
+      pages read                  0                        0                     1                    0
+      data pages written          1                        3                     0                    1
+      old pages logged (undo)     0                        3                     0                    3
+      new pages logged (redo)     0                        0                     1                    3
+      commits and aborts logged   0                        2                     1                    2
+      page tables written         1                        0                     0                    0
+      bytes written               4,117                    12,559                175                  4,752
+      syncs                       2                        7                     1                    3
+
+      RECOVERY                    SHADOW PAGES             UNDO LOG              REDO LOG             UNDO+REDO LOG
+                                  no-steal, force          steal, force          no-steal, no-force   steal, no-force
+      steps                       use table-b (version 1)  scan 5 log records    scan 2 log records   scan 8 log records
+                                                           T1 committed: keep    T1 committed: redo   T1 committed: redo
+                                                           T2 committed: keep    write page 0 (redo)  T2 committed: redo
+                                                           empty log             sync data            write page 0 (redo)
+                                                           sync log              empty log            write page 0 (redo)
+                                                                                 sync log             write page 1 (redo)
+                                                                                                      sync data
+                                                                                                      empty log
+                                                                                                      sync log
+      pages repaired              0                        0                     1                    2
+      writes to repair them       0                        0                     1                    3
+      records afterwards          4                        5                     4                    5
+
+      RECORDS AFTERWARDS          SHADOW PAGES             UNDO LOG              REDO LOG             UNDO+REDO LOG
+                                  no-steal, force          steal, force          no-steal, no-force   steal, no-force
+      b                           "1"                      "2"                   "1"                  "2"
+      c                           "1"                      "1"                   "1"                  "1"
+      customer/2027/january/a…    "10"                     "10"                  "10"                 "10"
+      customer/2027/january/a…    (absent)                 "20"                  (absent)             "20"
+      d                           "1"                      "1"                   "1"                  "1"
+
+      IN FULL
+      shadow pages: customer/2027/january/account/1 = 10
+      undo log: customer/2027/january/account/1 = 10
+      redo log: customer/2027/january/account/1 = 10
+      undo+redo log: customer/2027/january/account/1 = 10
+      undo log: customer/2027/january/account/2 = 20
+      undo+redo log: customer/2027/january/account/2 = 20
+
+      REFUSALS
+      shadow pages: T2 refused at line 9: no room for page 1, as no-steal can't release page 0
+      redo log: T2 refused at line 9: no room for page 1, as no-steal can't release page 0
+
+      """
+    expect run_command("compare - --memory 1", source) == CommandResult { stdout: expected }
+  })
+}
+
+test "a summary lists nothing in full" with scenarios {
+  with_tool(() => {
+    source = "begin\nput customer/2027/january/account/1 1\ncommit\n"
+      + "begin\nput customer/2027/january/account/2 2\ncommit\n"
+      + "begin\nput customer/2027/january/account/1 3\ncommit\nkill\n"
+    expected = """
+      Each policy has 2 pages of memory.
+
+      COST OF THE RUN            SHADOW PAGES     UNDO LOG      REDO LOG            UNDO+REDO LOG
+                                 no-steal, force  steal, force  no-steal, no-force  steal, no-force
+      commits acknowledged       3                3             3                   3
+      transactions refused       0                0             0                   0
+      memory needed (pages)      1                1             1                   1
+      pages read                 0                0             0                   0
+      data pages written         3                3             0                   0
+      old pages logged (undo)    0                3             0                   3
+      new pages logged (redo)    0                0             3                   3
+      commits and aborts logged  0                3             3                   3
+      page tables written        3                0             0                   0
+      bytes written              12,351           12,645        466                 730
+      syncs                      6                9             3                   3
+
+      RECOVERY                   SHADOW PAGES     UNDO LOG      REDO LOG            UNDO+REDO LOG
+                                 no-steal, force  steal, force  no-steal, no-force  steal, no-force
+      pages repaired             0                0             1                   1
+      writes to repair them      0                0             3                   3
+      records afterwards         2                2             2                   2
+
+      """
+    expect run_command("compare - --summary", source) == CommandResult { stdout: expected }
+  })
+}
