@@ -20,15 +20,8 @@ test "a line's cell is in quotes just if it's a value" (events: List<Event>, out
     == if outcome is :found(_, some(_)) { 1 } else { 0 }
 }
 
-fn trial_leaving(take records: Map<Text, Text>) -> Trial {
-  Trial {
-    policy: all_policies[0],
-    steps: [],
-    refusals: [],
-    pages_needed: 0,
-    recovery_steps: [],
-    records,
-  }
+fn trial_leaving(take records: Map<Text, Text>?, policy: Policy = all_policies[0]) -> Trial {
+  Trial { policy, steps: [], refusals: [], pages_needed: 0, recovery_steps: [], records }
 }
 
 test "a record's cell is in quotes just if the record is there" (value: Text) {
@@ -105,4 +98,83 @@ test "the counts of repairs agree with the recovery steps that are shown" (
     expect shown.has("pages repaired {Set.of(written).size}")
     expect shown.has("writes to repair them {written.size}")
   }
+}
+
+// Texts that look the same in a table have the same number.
+table Sample | text: Str                    | look: Int {
+  short      | "ab"                         | 1
+  marked     | "a\u{200e}b"                 | 1
+  zero_width | "a\u{200b}b"                 | 1
+  other      | "ac"                         | 2
+  fitting    | "123456789012345678901234"   | 3
+  long       | "1234567890123456789012345"  | 4
+  longer     | "12345678901234567890123456" | 4
+  dotted     | "12345678901234567890123…"   | 4
+  other_long | "0234567890123456789012345"  | 5
+  control    | "a\u{1}"                     | 6
+  escape     | "a\u{1b}"                    | 6
+  replaced   | "a�"                         | 6
+  composed   | "\u{e9}"                     | 7
+  decomposed | "e\u{301}"                   | 7
+  spaced     | "a b"                        | 8
+  no_break   | "a\u{a0}b"                   | 8
+}
+
+// Each policy's records, unless it's unreadable.
+type Stores = [Map<Sample, Sample>?; 4]
+
+fn is_mistaken_for(a: Sample, b: Sample) -> Bool { a != b and a.look == b.look }
+
+fn plain_listing(stores: Stores) -> Text {
+  all = stores.flat_map(store => store?.entry_list() else [])
+  var text = ""
+  for key in Sample.all.sorted_by(sample => sample.text) {
+    values = all.filter(record => record.key == key).map(record => record.value)
+    if all.any(record => is_mistaken_for(record.key, key))
+        or values.any(a => values.any(b => is_mistaken_for(a, b))) {
+      for index, store in stores {
+        value = store?.get(key) else continue
+        text.add("{all_policies[index].protection().title}: {key.text} = {value.text}\n")
+      }
+    }
+  }
+
+  text
+}
+
+fn expect_plain_listing(stores: Stores) {
+  trials = List.filled_by(4, index => {
+    records = stores[index].map(store => {
+      Map.of_pairs(store.map((key, value) => ("{key.text}", "{value.text}")))
+    })
+
+    trial_leaving(records, all_policies[index])
+  })
+
+  expected = plain_listing(stores)
+  listed = render(trials, 1, none, is_summary: false).cut_text("\n\nIN FULL\n").1
+  expect listed == if expected.is_empty() { none } else { some(expected[..]) }
+  expect not render(trials, 1, none, is_summary: true).contains("IN FULL")
+}
+
+test "just the records that could be mistaken for others are listed in full" (stores: Stores) {
+  expect_plain_listing(stores)
+}
+
+test "any two keys, or two values of one key, can be told apart" {
+  for a in Sample.all {
+    for b in Sample.all {
+      first = Map.of_pairs([(a, a)])
+      expect_plain_listing([first, none, Map(), Map.of_pairs([(a, b)])])
+      expect_plain_listing([first, none, Map(), Map.of_pairs([(b, a)])])
+    }
+  }
+}
+
+test "a space at the end can't be seen in a key, but can inside a value's quotes" {
+  keys = [trial_leaving(Map.of_pairs([("a", "1"), ("a\u{a0}", "2")]))]
+  expect render(keys, 1, none, is_summary: false)
+    .ends_with("IN FULL\nshadow pages: a = 1\nshadow pages: a\u{a0} = 2\n")
+  values = ["1", "1\u{a0}"].map(value => trial_leaving(Map.of_pairs([("a", "{value}")])))
+  expect not render(values, 1, none, is_summary: false).contains("IN FULL")
 }
