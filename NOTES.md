@@ -1,5 +1,10 @@
 # Notes
 
+## Open question
+- Should `IN FULL` escape control and invisible characters? Its ticket says to print what `show` would,
+  so it prints them as they are. Where two records differ only in those, the output has the difference
+  that rule 17 asks for, but a terminal may need `| cat -v` to show it.
+
 ## Rules that must always hold
 Rules 1 and 2 are about full recovery. `compare --without` and `sweep` break them on purpose, in
 stores of their own.
@@ -29,6 +34,8 @@ stores of their own.
 15. No key, value or line takes more than 24 columns in a comparison's table, quotes and line numbers
     aside, whatever characters it has.
 16. `pages repaired` and `writes to repair them` agree with the recovery steps that I'm shown.
+17. In a full comparison, I can always see how the policies' surviving records differ, and which key
+    each belongs to.
 
 ## Other rules
 - Transactions run one at a time.
@@ -60,6 +67,8 @@ stores of their own.
   script uses no page. Finding it takes a policy one more run at most, with no limit on memory.
 - A comparison shows values in quotes, and cuts keys, values and lines at 24 columns, with a `…`. A
   control character shows as `�` and takes one of them, and an invisible direction mark is left out.
+- For `IN FULL`, two cells look alike if they differ only in invisible characters, in the kind of space,
+  in how an accent is encoded, or in a space that ends a key. Letters of different alphabets never do.
 - An outcome goes by the records alone. So a recovery that leaves out a part is `safe` if the records
   happen to be right, and `lost` if they happen to be those of an earlier commit.
 - `--without` changes only the steps `unfinished: undo` and `committed: redo`. A transaction that

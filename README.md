@@ -114,6 +114,14 @@ refusal.
 "Pages repaired" is how many different pages recovery wrote, and "writes to repair them" counts each
 of those writes. In the example, the undo+redo log takes five writes to repair three pages.
 
+The table cuts keys, values and lines at 24 columns. If two different keys then look alike in RECORDS
+AFTERWARDS, or two different values of one key do, each policy's record for those keys is listed under
+the table, as `show` would print it:
+
+    IN FULL
+    shadow pages: acct = name=Ann_Smith_of_London balance=100
+    undo log: acct = name=Ann_Smith_of_London balance=70
+
 ## Scripts
 A script has one statement on each line, and at most one kill point. A line that starts with `#` is a
 comment. Pass `-` to read a script from standard input.
@@ -231,6 +239,8 @@ transaction, with no warning.
 - That the writes and syncs shown for a run and for its recovery are the calls that the disk got, in
   order, and that recovery's verdicts agree with what was logged. A run's reads, and the reasons
   that it gives for its writes, are only checked in examples.
+- That `compare` cuts any text at 24 columns, lists in full just the records that look alike, and counts
+  the repairs that its recovery steps show.
 - That no text in a torn record changes how the log is read.
 - That `create` uses the very folder that's named, and that the store outlasts a power cut. One that's
   cut short at any change to the disk leaves a whole store or none, and of two at once, one succeeds.

@@ -3,6 +3,7 @@ import unicode
 import ./event { Event }
 import ./policy { Policy }
 import ./recovery { Omission }
+import ./report
 import ./session { Refusal, Step }
 import ./trial { Measure, Trial }
 
@@ -102,8 +103,12 @@ fn Table.add_recovery(edit self, is_summary: Bool) {
   @add("records afterwards", trial => [trial.records?.size.with_commas() else "?"])
 }
 
-fn Table.add_records(edit self) {
-  keys = Set.of(@trials.flat_map(trial => trial.records?.keys() else [])).keys().sorted()
+// The keys that any policy was left with, in order.
+fn surviving_keys(trials: [Trial]) -> List<Text> {
+  Set.of(trials.flat_map(trial => trial.records?.keys() else [])).keys().sorted()
+}
+
+fn Table.add_records(edit self, keys: [Text]) {
   if keys.is_empty() { return }
   @add_heading("RECORDS AFTERWARDS")
   for key in keys { @add(shorten(key), trial => [record_cell(trial, key)]) }
@@ -114,6 +119,46 @@ fn record_cell(trial: Trial, key: Str) -> Text {
   records.get(key).map(value => quote(value)) else "(absent)"
 }
 
+// What a reader can see of a cell. That's not an invisible character, which kind of space or accent
+// it has, or a space at its end.
+fn appearance(cell: Str) -> Text {
+  var seen = ""
+  for char in cell.chars {
+    if char.is_space() {
+      seen.add(" ".repeat(unicode.char_width(char)))
+    } else if not unicode.is_default_ignorable(char) {
+      seen.push_char(char)
+    }
+  }
+
+  unicode.nfc(seen.trim_end())
+}
+
+fn has_lookalike_values(trials: [Trial], key: Str) -> Bool {
+  var values = List<Str>()
+  for trial in trials {
+    if trial.records?.get(key) is some(value) { values.push_unique(value) }
+  }
+
+  values.size > 1 and Set.of(values.map(value => appearance(quote(value)))).size < values.size
+}
+
+// Lists the records that the table can't tell apart. This is empty if there are none.
+fn in_full(trials: [Trial], keys: [Text]) -> Text {
+  labels = keys.map(key => appearance(shorten(key)))
+  var uses = Map<Text, Int>(), text = ""
+  for label in labels { uses.increment(label) }
+  for index, key in keys {
+    if uses[labels[index]] == 1 and not has_lookalike_values(trials, key) { continue }
+    for trial in trials {
+      value = trial.records?.get(key) else continue
+      text.add("{trial.policy.protection().title}: {report.record(key, value)}")
+    }
+  }
+
+  if text.is_empty() { "" } else { "\nIN FULL\n{text}" }
+}
+
 // A summary leaves out each line's writes, the steps of recovery and the records.
 pub fn render(trials: [Trial], memory: Int, without: Omission?, is_summary: Bool) -> Text {
   var table = Table { trials }
@@ -121,12 +166,14 @@ pub fn render(trials: [Trial], memory: Int, without: Omission?, is_summary: Bool
   table.add_costs()
   table.add_recovery(is_summary)
   if without is not none { table.add("outcome", trial => [trial.outcome().word()]) }
-  if not is_summary { table.add_records() }
+  keys = if is_summary { [] } else { surviving_keys(trials) }
+  table.add_records(keys)
 
   var text = memory_line(memory)
   if without is some(omission) { text.add("Recovery leaves out {omission.description}.\n") }
   text.add("\n")
   text.add(unicode.format_table(table.rows, []))
+  text.add(in_full(trials, keys))
   text + refusals(trials.map(trial => (trial.policy, trial.refusals)))
 }
 

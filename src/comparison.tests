@@ -27,7 +27,7 @@ fn trial_leaving(take records: Map<Text, Text>?, policy: Policy = all_policies[0
 test "a record's cell is in quotes just if the record is there" (value: Text) {
   trials = [trial_leaving(Map.of_pairs([("ann", value)])), trial_leaving(Map())]
   var table = Table { trials }
-  table.add_records()
+  table.add_records(surviving_keys(trials))
   expect table.rows.last() is some([_, kept, lost]) and is_quoted(kept) and not is_quoted(lost)
 }
 

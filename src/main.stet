@@ -176,7 +176,7 @@ fn perform(command: Command) -> u8 {
     }
     :show(path) => {
       var opened = Store.open(path.path(), 1)
-      io.with_stdout(add => opened.each_record((key, value) => add("{key} = {value}\n")))
+      io.with_stdout(add => opened.each_record((key, value) => add(report.record(key, value))))
     }
   }
 

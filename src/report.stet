@@ -12,6 +12,8 @@ pub fn recovery(policy: Policy, steps: [Event]) -> Text {
     + if steps.is_empty() { "  nothing to do\n" } else { indented(steps) }
 }
 
+pub fn record(key: Str, value: Str) -> Text { "{key} = {value}\n" }
+
 // What the step has to tell the user, if anything.
 fn answer(step: Step) -> Text? {
   match step.outcome {
