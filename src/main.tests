@@ -1,7 +1,10 @@
 // These tests run the real main on a simulated machine.
 import server/scenarios {
-  CommandResult, check_all_or_nothing, check_concurrent, read_file_bytes, run_command, write_file,
+  CommandResult, check_all_or_nothing, check_concurrent, read_file_bytes, run_command,
+  start_command, write_file,
 }
+import tasks
+import unix { SignalKind }
 
 const five_records = "begin\nput a 1\nput b 2\nput c 3\nput d 4\nput e 5\ncommit\n"
 
@@ -1321,5 +1324,25 @@ test "a summary lists nothing in full" with scenarios {
 
       """
     expect run_command("compare - --summary", source) == CommandResult { stdout: expected }
+  })
+}
+
+test "whenever a signal comes, it ends the command with no table and no files" with scenarios {
+  set_time_limit(120s)
+  (signal, exit_code) = each((SignalKind.int, 130), (SignalKind.term, 143), (SignalKind.hup, 129))
+  command = each("compare -", "sweep -")
+  with_tool(() => {
+    var delay = 1ms
+    loop {
+      running = start_command(command, piped_input: "begin\nput a 1\ncommit")
+      _ = tasks.sleep(delay)
+      if running.stdout() != "" { break }
+      running.signal(signal)
+      expect running.wait_for_exit(1s) == exit_code
+      expect running.stdout() == "" and io.list_names("/tmp").is_empty()
+      delay += 1ms
+    }
+
+    expect delay > 10ms
   })
 }
