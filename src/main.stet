@@ -78,6 +78,9 @@ claim never uses files except [
   Replica.save,
 ]
 
+// A temporary folder is only made where a signal can't leave it behind.
+claim never uses io.with_temp_folder except [with_scratch]
+
 claim never uses Replica.save except [sweep.run]
 
 claim never uses Drive.write except [Drive.write_page, log.append, Shadow.commit]
@@ -112,6 +115,21 @@ fn read_script(path: Path?) -> Script {
   script.parse(source)
 }
 
+// Runs the work in a temporary folder. A long run is likely to be interrupted, and its folder has
+// to go then too.
+fn with_scratch<T: Owned, E>(work: fn(Path) -> T fails E) -> T {
+  (done, received) = sockets.until_signal([:int, :term, :hup], 5s, () => {
+    io.with_temp_folder(scratch => work(scratch)) catch failure {
+      // A call on a file may be the first to notice.
+      sweep.stop_if_canceled()
+      fail failure
+    }
+  })
+
+  if received is some(signal) { Signals.exit_with_signal(signal) }
+  done
+}
+
 fn compare(script: Script, options: CompareOptions) {
   trials = io.with_temp_folder(scratch => {
     all_policies.map(policy => trial.run(scratch, policy, script, options.memory, options.without))
@@ -121,18 +139,10 @@ fn compare(script: Script, options: CompareOptions) {
 }
 
 fn sweep_script(script: Script, options: SweepOptions) {
-  // A long sweep is likely to be interrupted, and its folder has to go then too.
-  (sweeps, received) = sockets.until_signal([:int, :term, :hup], 5s, () => {
-    io.with_temp_folder(scratch => {
-      cores.map(all_policies, policy => sweep.run(scratch, policy, script, options.memory))
-    }) catch failure {
-      // A call on a file may be the first to notice.
-      sweep.stop_if_canceled()
-      fail failure
-    }
+  sweeps = with_scratch(scratch => {
+    cores.map(all_policies, policy => sweep.run(scratch, policy, script, options.memory))
   })
 
-  if received is some(signal) { Signals.exit_with_signal(signal) }
   io.write_stdout(sweep_report.render(sweeps, options.memory, options.summary))
 }
 
