@@ -76,8 +76,9 @@ stores of their own.
 - A sweep's `keeps` counts an acknowledged transaction even if it changed nothing.
 - A sweep's writes are those that `kill after write N` counts, so syncing or emptying a file isn't one.
   Its refusals include any that come before the line that it counts from.
-- A sweep's stores are never synced, since they're thrown away and no kill point is a power cut. It
-  removes them after Ctrl-C too, but can't after SIGKILL.
+- A sweep's stores are never synced, since they're thrown away and no kill point is a power cut.
+- An interrupted `compare` or `sweep` says so on standard error. It can't remove its folder after
+  SIGKILL or a second Ctrl-C, or if stopping takes over five seconds.
 - A data page is always written as 4,096 bytes. The log leaves out a page's padding.
 - The work that all policies do alike isn't shown or counted: syncing the files and reading every page
   to build the index when a store is opened, and setting the flag in the file `syncing`. The first

@@ -159,7 +159,9 @@ store in a folder that was already there. Empty the folder, hidden files too, an
 that moment. Whichever command opens the store next recovers it, and `recover` prints the steps.
 
 The exit code is 1 if `run` refused a transaction, 2 for a mistake in the command or the script, and 3
-if the store is damaged or in use, or can't be created, or a file can't be written.
+if the store is damaged or in use, or can't be created, or a file can't be written. On SIGINT (Ctrl-C),
+SIGTERM or SIGHUP, `compare` and `sweep` remove their temporary folder, print no table and end by that
+signal.
 
 ## How far to trust it
 The proofs are about which pages are written, logged and synced, and in what order. None of them is
@@ -249,7 +251,7 @@ transaction, with no warning.
 - That the files which a sweep recovers have the very bytes that a kill at that write leaves, and that
   each row agrees with `compare --without` for a script killed there. On generated scripts, full
   recovery is always safe, and so is leaving out undo without steal, or redo with force.
-- That a sweep leaves no files behind, even after Ctrl-C.
+- That `compare` and `sweep` leave no files behind, and stop promptly with no table after Ctrl-C.
 
 ## The code
 Start at src/pager.stet, where the two switches take effect. Below it are pool.stet (memory),

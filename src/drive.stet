@@ -1,7 +1,8 @@
 // A store's open files. Every write and sync goes through here, so this is also where they are
-// recorded, and where a kill point strikes.
+// recorded, and where a kill point or Ctrl-C strikes.
 import io
 import ./event { Event, Reason, StoreFile, Write }
+import ./interrupt
 import ./page
 
 pub type WriteCount = Int where it >= 1
@@ -103,6 +104,7 @@ pub fn Drive.synced_size(self, name: StoreFile) -> Size { @handle(name).synced_s
 
 // Returns none if the file ends first.
 pub fn Drive.read(self, name: StoreFile, at: Size, size: Size) -> List<u8>? {
+  interrupt.stop_if_canceled()
   if size > @size(name) - at { return none }
   @handle(name).file.read_exact(at, size)
 }
@@ -115,6 +117,7 @@ pub fn Drive.write(edit self, name: StoreFile, at: Size, bytes: [u8], write: Wri
     }
   }
 
+  interrupt.stop_if_canceled()
   if @kill is some(kill) and kill.write == 1 and kill.tears {
     half = torn_part(bytes)
     @handle(name).write(at, half)

@@ -8,6 +8,7 @@ import system
 import ./comparison
 import ./drive { Damaged, Drive, Killed }
 import ./folder { InUse, NotAStore }
+import ./interrupt { Interrupted }
 import ./log
 import ./pager { Pager, Refused }
 import ./policy { Policy, all_policies }
@@ -19,7 +20,7 @@ import ./script { Mistake, Script }
 import ./session
 import ./shadow { Shadow }
 import ./store { Store }
-import ./sweep { Interrupted }
+import ./sweep
 import ./sweep_report
 import ./trial
 
@@ -121,17 +122,19 @@ fn with_scratch<T: Owned, E>(work: fn(Path) -> T fails E) -> T {
   (done, received) = sockets.until_signal([:int, :term, :hup], 5s, () => {
     io.with_temp_folder(scratch => work(scratch)) catch failure {
       // A call on a file may be the first to notice.
-      sweep.stop_if_canceled()
+      interrupt.stop_if_canceled()
       fail failure
     }
   })
 
-  if received is some(signal) { Signals.exit_with_signal(signal) }
-  done
+  // The signal may have come as the work ended.
+  signal = received else return done
+  Signals.exit_with_signal(signal)
+  fail Interrupted {}
 }
 
 fn compare(script: Script, options: CompareOptions) {
-  trials = io.with_temp_folder(scratch => {
+  trials = with_scratch(scratch => {
     all_policies.map(policy => trial.run(scratch, policy, script, options.memory, options.without))
   })
 
@@ -206,7 +209,10 @@ fn main() -> u8 {
       NotAStore(_) => complain(exit_bad_request, "there's no store there, so create one first")
       InUse(_) => complain(exit_failed, "another run is using the store")
       Damaged(e) => complain(exit_failed, "the store is damaged: {e.problem}")
-      Interrupted(_) => complain(exit_failed, "the sweep was interrupted")
+      Interrupted(_) => {
+        work = if command is :sweep(_, _) { "sweep" } else { "comparison" }
+        complain(exit_failed, "the {work} was interrupted")
+      }
       error.Error(e) => complain(exit_failed, "can't create the store: {e}")
       io.Error(e) => complain(exit_failed, "{e}")
       Killed(_) | Refused(_) => panic("only a script's line is killed or refused")

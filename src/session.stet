@@ -1,6 +1,7 @@
 // Runs a script on a store, and says what each line did.
 import ./drive { Change, Killed }
 import ./event { Event }
+import ./interrupt
 import ./page
 import ./pager { Refused }
 import ./script { Line, Script, Statement }
@@ -40,6 +41,7 @@ type Session {
 pub fn run<E>(take store: Store, script: Script, report: fn(Step) fails E) -> Summary {
   var session = Session { store }, refusals = List<Refusal>()
   for line in script.lines {
+    interrupt.stop_if_canceled()
     outcome = session.run_line(line)
     if outcome is :refused(refusal) { refusals.push(refusal) }
     report(session.step(line, outcome))

@@ -1,11 +1,11 @@
 // One policy's turn in a sweep. The script is run once. At each kill point, the files that a kill
 // would leave are saved as a second store, which is recovered in three ways.
-import tasks
 import ./aftermath
 import ./drive { Damaged, Kill }
 import ./event { Write }
 import ./folder
 import ./history { History, Outcome }
+import ./interrupt
 import ./policy { Policy }
 import ./pool { Capacity }
 import ./recovery { Omission }
@@ -20,13 +20,6 @@ pub type Point = write(kill: Kill, line: Int, write: Write) | end
 pub data Row { point: Point, full: Outcome, without_undo: Outcome, without_redo: Outcome }
 
 pub data Sweep { policy: Policy, rows: List<Row>, refusals: List<Refusal> }
-
-// The task was canceled, as it is by Ctrl-C.
-pub data Interrupted {}
-
-pub fn stop_if_canceled() {
-  if not tasks.yield_now() { fail Interrupted {} }
-}
 
 type Sweeper {
   path: Path,  // The store that's recovered.
@@ -62,7 +55,6 @@ pub fn run(scratch: Path, policy: Policy, script: Script, memory: Capacity) -> S
 }
 
 fn Sweeper.follow(edit self, step: Step) {
-  stop_if_canceled()
   for change in step.changes {
     if change is :write(_, _, _, write)
         and step.line is some(line)
@@ -91,7 +83,7 @@ fn Sweeper.add_row(edit self, point: Point, killed_in: Line?) {
 }
 
 fn Sweeper.outcome(self, killed_in: Line?, without: Omission?) -> Outcome {
-  stop_if_canceled()
+  interrupt.stop_if_canceled()
   @replica.save(@path)
   recovered = aftermath.recover(@path, @memory, without) catch Damaged(_) { return :unreadable }
   @history.judge(recovered.records, killed_in)

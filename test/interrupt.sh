@@ -12,6 +12,7 @@ interrupt() {
   code=0
   timeout --preserve-status -s $signal -k 20 1.5 "$PROGRAM" compare "$@" > out 2> errors || code=$?
   [ $code = $expected ] && [ ! -s out ] || { echo "$signal, $*: exit code $code"; exit 1; }
+  echo 'survive: the comparison was interrupted' | diff - errors
   [ -z "$(ls -A scratch)" ] || { echo "$signal, $*: left $(du -sh scratch)"; exit 1; }
 }
 
