@@ -134,8 +134,12 @@ fn with_scratch<T: Owned, E>(work: fn(Path) -> T fails E) -> T {
 }
 
 fn compare(script: Script, options: CompareOptions) {
+  // Watching for signals makes each sync slower, so the policies wait for theirs side by side.
   trials = with_scratch(scratch => {
-    all_policies.map(policy => trial.run(scratch, policy, script, options.memory, options.without))
+    cores.map(
+      all_policies,
+      policy => trial.run(scratch, policy, script, options.memory, options.without),
+    )
   })
 
   io.write_stdout(comparison.render(trials, options.memory, options.without, options.summary))
