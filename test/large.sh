@@ -44,3 +44,8 @@ awk 'BEGIN {
 "$PROGRAM" compare flushed --memory 5000 --without both --summary > out
 expect_row 'data pages written' '5,000 5,000 5,000 5,000'
 expect_row 'outcome' 'safe safe safe safe'
+
+# All of 20,000 keys have the same label, so each is listed in full under each policy.
+sed 's|^put key|put customer/2027/january/account/|' many > alike
+timeout 60 "$PROGRAM" compare alike --memory 5000 > out || { echo "alike: exit code $?"; exit 1; }
+[ "$(sed '1,/^IN FULL$/d' out | wc -l)" -eq 80000 ] || { echo "alike: not all were listed"; exit 1; }
