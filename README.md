@@ -215,7 +215,8 @@ with the right marks, is only tested.
 **Checked by the compiler:** once a store has been created, its files are only written through
 drive.stet, and its pages only by the four functions that src/main.stet lists. Only a checkpoint or a
 recovery empties the log. The exception is the copy that a sweep recovers, which replica.stet writes.
-No command but `sweep` can turn the disk's syncs off.
+No command but `sweep` can turn the disk's syncs off. Temporary folders are only made by the one
+function that catches signals.
 
 **Checked at run time**
 - Memory never holds more pages than you allowed. That's checked each time that a page is added.
