@@ -112,7 +112,7 @@ The figure doesn't depend on `--memory`, and can be above it in a run that was k
 refusal.
 
 "Pages repaired" is how many different pages recovery wrote, and "writes to repair them" counts each
-of those writes. In the example, the undo+redo log takes five writes to repair three pages.
+of those writes. In transfer.txt, the undo+redo log takes five writes to repair three pages.
 
 The table cuts keys, values and lines at 24 columns. If two different keys then look alike in RECORDS
 AFTERWARDS, or two different values of one key do, each policy's record for those keys is listed under

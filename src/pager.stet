@@ -548,6 +548,8 @@ pub fn Pager.abort(edit self) {
   numbers = transaction.changed.keys()
   for index, number in numbers {
     invariant @pool.lists_unfinished(numbers[index..])
+
+    // Each stolen page so far has been put back.
     invariant every done in numbers[..index] {
       not transaction.stolen.has(done) or has_copied(transaction.old_pages[done], done)
     }
