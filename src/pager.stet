@@ -326,7 +326,7 @@ fn Pager.log_new_page(edit self, number: page.Number) -> Size {
 // Writes an unfinished page before its commit, after which it's free to leave memory.
 fn Pager.steal(edit self, number: page.Number, reason: event.Reason) {
   proved require @policy.steals, @pool.is_unfinished(number)
-  claim every at: Size { @drive.holds(:log, at) or not (old @drive).holds(:log, at) }
+  claim every Drive.note(_, noted) returned _ { noted is not :held(_) }
   claim every other: page.Number {
     other == number or @pool.frames.get(other) == (old @pool).frames.get(other)
   }
