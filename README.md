@@ -122,6 +122,9 @@ the table, as `show` would print it:
     shadow pages: acct = name=Ann_Smith_of_London balance=100
     undo log: acct = name=Ann_Smith_of_London balance=70
 
+Nothing there is escaped. If two records differ only in characters that can't be seen, pipe the output
+through `cat -v`.
+
 ## Scripts
 A script has one statement on each line, and at most one kill point. A line that starts with `#` is a
 comment. Pass `-` to read a script from standard input.
