@@ -2,7 +2,7 @@ import io
 import sim
 import system { FakeDisk }
 import unix { FakeProcess }
-import ./policy { all_policies }
+import ./policy { all_policies, shadow_pages }
 import ./script { Line }
 import ./session { Outcome }
 import ./workload { Memory, Workload, lines_of }
@@ -20,7 +20,7 @@ test "a line's cell is in quotes just if it's a value" (events: List<Event>, out
     == if outcome is :found(_, some(_)) { 1 } else { 0 }
 }
 
-fn trial_leaving(take records: Map<Text, Text>?, policy: Policy = all_policies[0]) -> Trial {
+fn trial_leaving(take records: Map<Text, Text>?, policy: Policy = shadow_pages) -> Trial {
   Trial { policy, steps: [], refusals: [], pages_needed: 0, recovery_steps: [], records }
 }
 

@@ -1,7 +1,7 @@
 import file_details
 import system { FakeDisk }
 import unix { FakeProcess }
-import ./policy { all_policies }
+import ./policy { all_policies, full_log, shadow_pages }
 import ./store { Store }
 
 with Fs, Disk, FileInfo, FileControl = FakeDisk.new(), Process = FakeProcess.new()
@@ -20,13 +20,13 @@ test "a store remembers its policy, and has a log only if it needs one" {
 
 test "a folder with files in it is left alone" {
   Fs.files["store/data"] = [1]
-  expect create("store", all_policies[0]) fails _
+  expect create("store", shadow_pages) fails _
   expect open("store") fails NotAStore {}
   expect io.read("store/data") == [1]
 }
 
 test "a store is opened by one run at a time" {
-  create("store", all_policies[0])
+  create("store", shadow_pages)
   first = open("store")
   expect open("store") fails InUse {}
   _ = take first
@@ -118,7 +118,7 @@ test "a create that's cut short leaves the whole store, or none" {
 }
 
 test "a commit lasts, even if the create before it stopped short of its last syncs" {
-  (policy, was_there) = (each(all_policies[0], all_policies[3]), each(false, true))
+  (policy, was_there) = (each(shadow_pages, full_log), each(false, true))
   for changes in 0..1000 {
     io.remove_tree("store")
     if was_there { file_details.make_folder("store", 0o777, durable: false) }

@@ -6,6 +6,8 @@ import server/scenarios {
 import tasks
 import unix { SignalKind }
 
+import ./policy { full_log, redo_log, shadow_pages, undo_log }
+
 const five_records = "begin\nput a 1\nput b 2\nput c 3\nput d 4\nput e 5\ncommit\n"
 
 fn with_tool(scene: fn()) { scenarios.run(main, autostart: false, scene) }
@@ -49,7 +51,7 @@ test "a store can be made in the folder that I'm in, and used at once" with scen
 }
 
 test "a transaction that doesn't fit is refused, with the pages that were held" with scenarios {
-  with_store(Policy { steals: false, forces: each(false, true) }, () => {
+  with_store(each(redo_log, shadow_pages), () => {
     expect run_command("run s - --memory 1", five_records) == CommandResult {
       exit_code: 1,
       stdout: "T1 refused at line 6: no room for page 1, as no-steal can't release page 0\n",
@@ -60,7 +62,7 @@ test "a transaction that doesn't fit is refused, with the pages that were held" 
 }
 
 test "a killed run is traced, and then recovered" with scenarios {
-  with_store(Policy { steals: true, forces: true }, () => {
+  with_store(undo_log, () => {
     expect run_command("run s - --trace", "begin\nput a 1\nkill during write 1\ncommit").stdout
       == """
         recovery: undo log (steal, force)
@@ -112,7 +114,7 @@ fn complaint(exit_code: Int, message: Str) -> CommandResult {
 }
 
 test "a script with a mistake doesn't run at all" with scenarios {
-  with_store(all_policies[0], () => {
+  with_store(shadow_pages, () => {
     expect run_command("run s -", five_records + "put f 6")
       == complaint(2, "line 8: no transaction is open, so begin one first")
     expect run_command("show s") == CommandResult {}
@@ -120,7 +122,7 @@ test "a script with a mistake doesn't run at all" with scenarios {
 }
 
 test "each kind of failure has its message and exit code" with scenarios {
-  with_store(Policy { steals: true, forces: true }, () => {
+  with_store(undo_log, () => {
     expect run_command("run s x") == complaint(2, `"x": no such file or folder`)
     expect run_command("show x") == complaint(2, "there's no store there, so create one first")
     expect run_command("run s - --memory 0").exit_code == 2
@@ -132,7 +134,7 @@ test "each kind of failure has its message and exit code" with scenarios {
 }
 
 test "a record that has lost a page is reported, and never shown in part" with scenarios {
-  with_store(Policy { steals: true, forces: true }, () => {
+  with_store(undo_log, () => {
     expect run_command("run s -", "begin\nput a {"x".repeat(6000)}\ncommit").exit_code == 0
     whole = read_file_bytes("s/data") else panic("a store has a data file")
     write_file("s/data", whole[..4096])
@@ -146,7 +148,7 @@ test "a record that has lost a page is reported, and never shown in part" with s
 test "a torn record is ignored, even if its value holds an envelope" with scenarios {
   // These are the size and the checksum of an empty envelope at byte 190, which is where they land.
   value = ("x".repeat(24) + "\u{0}".repeat(8) + "\u{12}H>g").pad_end(600, 'x')
-  with_store(Policy { steals: false, forces: false }, () => {
+  with_store(redo_log, () => {
     source = "begin\nput ann 1\ncommit\nbegin\nput bob {value}\nkill during write 1\ncommit"
     expect run_command("run s -", source).stdout == "T1 committed\nkilled at line 7\n"
     expect run_command("show s") == CommandResult { stdout: "ann = 1\n" }
@@ -154,7 +156,7 @@ test "a torn record is ignored, even if its value holds an envelope" with scenar
 }
 
 test "a flipped bit in the policy never costs a commit, or shows part of another" with scenarios {
-  policy = each(all_policies[1..])
+  policy = each(undo_log, redo_log, full_log)
   with_store(policy, () => {
     ending = each("kill", "checkpoint\nbegin\nput a 0\nput e 0\nkill")
     _ = run_command("run s - --memory {if policy.steals { 1 } else { 2 }}", five_records + ending)
@@ -574,7 +576,7 @@ test "without either, a torn page is unreadable and a logged commit is lost" wit
 }
 
 test "only compare can leave out a part, and only undo, redo or both" with scenarios {
-  with_store(Policy { steals: false, forces: false }, () => {
+  with_store(redo_log, () => {
     _ = run_command("run s -", "begin\nput a 1\ncommit\nkill")
     command = each(
       "compare - --without log",
@@ -754,7 +756,7 @@ test "in the lesson's example, the full log needs both parts at the same kill po
 }
 
 test "a flush is traced, and redo writes its page again" with scenarios {
-  with_store(Policy { steals: true, forces: false }, () => {
+  with_store(full_log, () => {
     source = "begin\nput a 1\nput b 1\nput c 1\nput d 1\nput e 1\ncommit\nflush page 1\n"
       + "flush page 1\nflush page 7\nbegin\nput f 1\nput g 1\nput h 1\nflush page 0\n"
       + "put i 1\ncommit\nkill\n"
@@ -1104,7 +1106,7 @@ test "a page that recovery writes twice is repaired once" with scenarios {
 }
 
 test "a flush that takes steal shows that its page is held, and is no kill point" with scenarios {
-  with_store(Policy { steals: false, forces: false }, () => {
+  with_store(redo_log, () => {
     source = "begin\nput a 1\ncommit\nbegin\nput a 2\nkill after write 1\nflush page 0\n"
       + "flush page 1\ncommit\n"
     traced = """

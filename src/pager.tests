@@ -1,13 +1,8 @@
 import system { FakeDisk }
 import unix { FakeProcess }
-import ./policy { all_policies }
+import ./policy { all_policies, full_log, redo_log, shadow_pages, undo_log }
 
 with Fs, Disk, FileInfo, FileControl = FakeDisk.new(), Process = FakeProcess.new()
-
-const shadow_pages = all_policies[0]
-const undo_log = all_policies[1]
-const redo_log = all_policies[2]
-const full_log = all_policies[3]
 
 fn new_pager(policy: Policy, capacity: Capacity) -> Pager {
   folder.create("store", policy)

@@ -8,13 +8,14 @@ pub data Policy {
 
 pub Policy is Bytes { is_saved = true }
 
+// Each policy is named for its protection.
+pub const shadow_pages = Policy { steals: false, forces: true }
+pub const undo_log = Policy { steals: true, forces: true }
+pub const redo_log = Policy { steals: false, forces: false }
+pub const full_log = Policy { steals: true, forces: false }
+
 // The order in which the policies are shown, from no log to a full one.
-pub const all_policies: List<Policy> = [
-  Policy { steals: false, forces: true },
-  Policy { steals: true, forces: true },
-  Policy { steals: false, forces: false },
-  Policy { steals: true, forces: false },
-]
+pub const all_policies: List<Policy> = [shadow_pages, undo_log, redo_log, full_log]
 
 pub table Protection | title: Str      | has_undo: Bool | has_redo: Bool {
   shadow_pages       | "shadow pages"  | false          | false

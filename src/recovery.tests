@@ -1,5 +1,7 @@
 import system { FakeDisk }
 
+import ./policy { full_log, redo_log, undo_log }
+
 with Fs, Disk, FileInfo, FileControl = FakeDisk.new()
 
 // Logs each record with an image of one byte, recovers, and returns the drive.
@@ -19,11 +21,7 @@ fn recovered(policy: Policy, records: [(Int, Kind, u8)], without: Omission? = no
 fn steps(edit drive: Drive) -> List<Text> { drive.take_events().map(event => event.describe()) }
 
 test "an undo log puts back the old pages of the unfinished transaction" {
-  var drive = recovered(Policy { steals: true, forces: true }, [
-    (1, :old_page(0), 10),
-    (1, :commit, 0),
-    (2, :old_page(1), 20),
-  ])
+  var drive = recovered(undo_log, [(1, :old_page(0), 10), (1, :commit, 0), (2, :old_page(1), 20)])
   expect steps(edit drive) == [
     "scan 3 log records",
     "T1 committed: keep",
@@ -37,7 +35,7 @@ test "an undo log puts back the old pages of the unfinished transaction" {
 }
 
 test "a redo log writes the new pages of committed transactions, in order" {
-  var drive = recovered(Policy { steals: false, forces: false }, [
+  var drive = recovered(redo_log, [
     (1, :new_page(0), 11),
     (1, :commit, 0),
     (2, :new_page(0), 12),
@@ -49,7 +47,7 @@ test "a redo log writes the new pages of committed transactions, in order" {
 }
 
 test "a full log doesn't undo an aborted transaction over a later commit" {
-  var drive = recovered(Policy { steals: true, forces: false }, [
+  var drive = recovered(full_log, [
     (1, :old_page(0), 10),
     (1, :new_page(0), 11),
     (1, :abort, 0),
@@ -72,7 +70,7 @@ const needing_both: List<(Int, Kind, u8)> = [
 
 test "a part that's left out is named, and its pages aren't written" {
   without = each(Omission.all)
-  var drive = recovered(Policy { steals: true, forces: false }, needing_both, without)
+  var drive = recovered(full_log, needing_both, without)
   middle: List<Text> = match without {
     :undo => ["T1 committed: redo", "T2 unfinished: no undo", "write page 0 (redo)", "sync data"]
     :redo => ["T1 committed: no redo", "T2 unfinished: undo", "write page 1 (undo)", "sync data"]
@@ -95,7 +93,7 @@ test "leaving out a part that the policy lacks changes no step" {
 }
 
 test "an empty log needs no steps" {
-  var drive = recovered(Policy { steals: true, forces: false }, [])
+  var drive = recovered(full_log, [])
   expect steps(edit drive).is_empty()
 }
 
@@ -105,7 +103,7 @@ test "a log that calls for what the policy never does is reported, and kept" {
   var drive = Drive.open("store", [:data, :log])
   records: List<(Int, Kind)> = [(1, :new_page(0)), (1, :commit), (2, :old_page(1))]
   for (transaction, kind) in records {
-    _ = log.append(edit drive, Policy { steals: true, forces: false }, Entry { transaction, kind })
+    _ = log.append(edit drive, full_log, Entry { transaction, kind })
   }
 
   before = copy Fs.files

@@ -1,7 +1,7 @@
 // Finds the least memory with which a policy would refuse none of a script, if no kill at a write
 // stopped it. That's the most pages that it would have to hold at once.
 import ./folder
-import ./policy { Policy }
+import ./policy { Policy, redo_log }
 import ./script { Script }
 import ./session { Summary }
 import ./store { Store }
@@ -18,7 +18,7 @@ pub fn pages_needed(scratch: Path, policy: Policy, script: Script, run: Summary)
   if run.refusals.is_empty() and not run.is_cut_short { return run.pages_needed }
 
   // Without steal, force doesn't change which pages are held, and a run is far quicker without it.
-  folder.create(scratch, Policy { steals: false, forces: false })
+  folder.create(scratch, redo_log)
   unlimited = Store.open(scratch, Int.max_value())
   session.run(unlimited, script.without_kill_at_write(), _ => {}).pages_needed
 }

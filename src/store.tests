@@ -1,7 +1,7 @@
 import system { FakeDisk }
 import unix { FakeProcess }
 import ./folder
-import ./policy { all_policies }
+import ./policy { full_log, undo_log }
 
 with Fs, Disk, FileInfo, FileControl = FakeDisk.new(), Process = FakeProcess.new()
 
@@ -12,7 +12,7 @@ fn Store.records(edit self) -> Map<Text, Text> {
 }
 
 test "a record may be longer than a page, and than the pool" {
-  folder.create("store", Policy { steals: true, forces: each(false, true) })
+  folder.create("store", each(full_log, undo_log))
   key = "k".repeat(5000)
   value = "é".repeat(20_000)
   var store = Store.open("store", 1)

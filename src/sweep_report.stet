@@ -2,7 +2,7 @@
 import unicode
 import ./comparison
 import ./history { Outcome }
-import ./policy { Policy }
+import ./policy { undo_log }
 import ./report
 import ./sweep { Row, Sweep }
 
@@ -66,6 +66,6 @@ pub fn render(sweeps: [Sweep], memory: Int, is_summary: Bool) -> Text {
 test "a full recovery that isn't safe shows its outcome, and is counted" {
   row = Row { point: :end, full: :partial, without_undo: :safe(1), without_redo: :safe(1) }
   expect cells(row) == ["end", "", "", "partial", "safe", "safe"]
-  sweep = Sweep { policy: Policy { steals: true, forces: true }, rows: [row], refusals: [] }
+  sweep = Sweep { policy: undo_log, rows: [row], refusals: [] }
   expect totals([sweep]).contains("unsafe with full recovery  1\nunsafe without undo        0\n")
 }

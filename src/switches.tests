@@ -6,7 +6,7 @@ import ./drive { Drive, Kill, Killed }
 import ./folder
 import ./page
 import ./pager { Pager, Refused }
-import ./policy { Policy, all_policies }
+import ./policy { Policy, all_policies, redo_log, shadow_pages }
 import ./shadow
 
 with Fs, Disk, FileInfo, FileControl = FakeDisk.new(), Process = FakeProcess.new()
@@ -130,7 +130,7 @@ test "without steal, no write ever replaces a page with an unfinished one" (
   memory: Memory,
   transactions: Transactions,
 ) {
-  policy = Policy { steals: false, forces: each(false, true) }
+  policy = each(redo_log, shadow_pages)
   for write in 1..1000 {
     var pager = new_pager(policy, memory), history = History { policy, memory }
     pager.arm(Kill { write, tears: false })

@@ -2,7 +2,7 @@ import io
 import sim
 import system { FakeDisk }
 import unix { FakeProcess }
-import ./policy { all_policies }
+import ./policy { all_policies, redo_log, shadow_pages, undo_log }
 import ./workload { Memory, Workload, lines_of }
 
 with Fs, Disk, FileInfo, FileControl = FakeDisk.new(), Process = FakeProcess.new()
@@ -59,7 +59,6 @@ test "less memory can bring the kill forward, but no less is needed" {
 
 // Three pages have room for the new page and for both of the committed ones, so neither is written.
 test "more memory can bring a refusal back, but not above the memory needed" {
-  redo_log = Policy { steals: false, forces: false }
   source = put_each("abcdefgh") + "kill after write 1\n" + put_each("iaejklm")
   expect fits(redo_log, source, 5) == [false, true, false, true, true]
   expect try_script(redo_log, source, each(1..=5)).pages_needed == 4
@@ -72,7 +71,6 @@ test "the memory needed counts the lines that a run with more memory is killed b
     + put_each("ijkl")
     + "kill after write 3\ncheckpoint\n"
     + put_each("aeim")
-  redo_log = Policy { steals: false, forces: false }
   expect fits(redo_log, source, 4) == [false, false, true, true]
   expect try_script(redo_log, source, each(1..=4)).pages_needed == 4
 }
@@ -107,8 +105,8 @@ test "wherever a kill falls, the memory needed is enough, and the same for both 
   lines.insert(Sim.below(lines.size + 1), kill)
   source = lines.join("\n")
   trials = all_policies.map(policy => try_script(policy, source, memory))
-  [shadow_pages, redo_log] = trials.filter(trial => not trial.policy.steals) else panic("not two")
-  expect shadow_pages.pages_needed == redo_log.pages_needed
+  [first, second] = trials.filter(trial => not trial.policy.steals) else panic("not two")
+  expect first.pages_needed == second.pages_needed
   for trial in trials {
     for enough in max(trial.pages_needed, 1)..=trial.pages_needed + 2 {
       expect try_script(trial.policy, source, enough).refusals.is_empty()
@@ -129,7 +127,7 @@ test "a script that uses no page needs none, and a plain kill ends a script" {
 
 test "reading another page takes room too" {
   source = "begin\nput a 1\nput b 1\nput c 1\nput d 1\ncommit\nbegin\nput e 1\nget a\ncommit"
-  trial = try_script(all_policies[0], source, 1)
+  trial = try_script(shadow_pages, source, 1)
   expect trial.refusals == [Refusal { transaction: 2, line: 9, wanted: 0, held: [1] }]
   expect trial.pages_needed == 2
 }
@@ -162,10 +160,10 @@ test "a flush shows a hold just if it takes steal, and that costs nothing" (work
   var lines = List<Text>(), changed = Set<page.Number>()
   for line in lines_of(workload) { lines.append([line, "flush page 0", "flush page 1"]) }
   trial = try_script(policy, lines.join("\n"), 99)
-  undo_log = try_script(Policy { steals: true, forces: true }, lines.join("\n"), 99)
+  with_undo = try_script(undo_log, lines.join("\n"), 99)
   for index, step in trial.steps {
     if step.outcome is :committed(_) | :aborted(_) { changed = Set() }
-    for happened in undo_log.steps[index].events {
+    for happened in with_undo.steps[index].events {
       if happened is :wrote(:log(entry), _) and entry.kind is :old_page(number) {
         changed.add(number)
       }
