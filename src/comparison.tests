@@ -1,7 +1,7 @@
-import io
 import sim
 import system { FakeDisk }
 import unix { FakeProcess }
+import ./fresh { try_script }
 import ./policy { all_policies, shadow_pages }
 import ./script { Line }
 import ./session { Outcome }
@@ -88,8 +88,7 @@ test "the counts of repairs agree with the recovery steps that are shown" (
   kill = sim.one_of(["kill", "kill after write 3", "kill during write 3"])
   lines.insert(lines.size - Sim.below(3), kill)
   without = sim.one_of([none, some(Omission.undo), some(Omission.redo)])
-  io.make_folders("scratch")
-  tried = trial.run("scratch", each(all_policies), script.parse(lines.join("\n")), memory, without)
+  tried = try_script(each(all_policies), lines.join("\n"), memory, without)
 
   rows = printed_rows(tried)
   start = rows.find_where(row => row.starts_with("RECOVERY")) else panic("it's always there")

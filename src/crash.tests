@@ -4,7 +4,7 @@ import sim
 import system { FakeDisk }
 import unix { FakeProcess }
 import ./drive { Kill, Killed }
-import ./folder
+import ./fresh { new_store }
 import ./model { Model, Records }
 import ./policy { Policy, all_policies }
 import ./script { Script }
@@ -95,11 +95,6 @@ fn expect_intact(policy: Policy, progress: Progress, seed: Int) {
   )
   Disk.restart(seed)
   expect state() == "{found} z9".trim()
-}
-
-fn new_store(policy: Policy) {
-  io.remove_tree("store")
-  folder.create("store", policy)
 }
 
 test "a kill at any write" {

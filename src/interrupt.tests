@@ -1,9 +1,8 @@
 // A signal only arrives where the work stops to look for it, and reads and writes of files don't.
-import io
 import system { FakeDisk, OpenFile }
 import tasks { Notify }
 import unix { FakeProcess }
-import ./folder
+import ./fresh { empty_scratch, new_store }
 import ./policy { Policy, all_policies }
 import ./script
 import ./session
@@ -69,13 +68,12 @@ fn several_pages() -> Text {
 
 // How many reads and writes a trial makes in all, if the signal comes during that one.
 fn calls_made(policy: Policy, at_call: Int) -> Int {
-  io.remove_tree("scratch")
-  io.make_folders("scratch")
+  scratch = empty_scratch()
   signal = Notify.new()
   var disk = Interrupter { signal, at_call }
   tasks.cancel_on_wake(signal, () => {
     with Disk = edit disk {
-      _ = trial.run("scratch", policy, script.parse(several_pages()), 5) catch _ {
+      _ = trial.run(scratch, policy, script.parse(several_pages()), 5) catch _ {
         expect tasks.is_canceled()
       }
     }
@@ -95,7 +93,7 @@ test "wherever a signal comes in a trial, its reads and writes stop" {
 }
 
 test "no line is run after a signal, even one that needs no file" {
-  folder.create("store", each(all_policies))
+  new_store(each(all_policies))
   signal = Notify.new()
   var lines = 0
   tasks.cancel_on_wake(signal, () => {

@@ -1,15 +1,9 @@
 import system { FakeDisk }
 import unix { FakeProcess }
+import ./fresh { new_pager }
 import ./policy { all_policies, full_log, redo_log, shadow_pages, undo_log }
 
 with Fs, Disk, FileInfo, FileControl = FakeDisk.new(), Process = FakeProcess.new()
-
-fn new_pager(policy: Policy, capacity: Capacity) -> Pager {
-  folder.create("store", policy)
-  var pager = Pager.open("store", capacity)
-  _ = pager.take_events()
-  pager
-}
 
 // Begins a transaction that fills those pages with the byte.
 fn Pager.change(edit self, numbers: [page.Number], byte: u8) {
@@ -163,7 +157,6 @@ fn flush_then_commit(policy: Policy) -> (Text, Text) {
 test "with steal, a flush of an unfinished page syncs the log first" {
   expect flush_then_commit(undo_log)
     == ("sync log, write page 0 (flush)", "sync data, log T2 commit, sync log")
-  io.remove_tree("store")
   expect flush_then_commit(full_log)
     == ("log T2 new page 0, sync log, write page 0 (flush)", "log T2 commit, sync log")
 }
@@ -171,7 +164,6 @@ test "with steal, a flush of an unfinished page syncs the log first" {
 test "without steal, a flush leaves an unfinished page to its commit" {
   held = "hold page 0 (no-steal), hold page 0 (no-steal)"
   expect flush_then_commit(redo_log) == (held, "log T2 new page 0, log T2 commit, sync log")
-  io.remove_tree("store")
   expect flush_then_commit(shadow_pages)
     == (held, "write page 0 (shadow), sync data, write page table, sync table-a, empty table-b")
 }

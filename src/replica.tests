@@ -1,5 +1,6 @@
 import system { FakeDisk }
 import unix { FakeProcess }
+import ./fresh { new_store }
 import ./policy { all_policies }
 import ./script
 import ./session
@@ -10,8 +11,7 @@ with Fs, Disk, FileInfo, FileControl = FakeDisk.new(), Process = FakeProcess.new
 
 // Runs the script on a new store, and returns the changes that it made.
 fn changes_by(source: Str, policy: Policy, memory: Memory) -> List<Change> {
-  io.remove_tree("store")
-  folder.create("store", policy)
+  new_store(policy)
   var opened = Store.open("store", memory), changes = List<Change>()
   opened.keep_changes()
   _ = session.run(opened, script.parse(source), step => changes.extend(step.changes))
@@ -48,7 +48,7 @@ test "at each write, a replica has the very bytes that a kill leaves" (
 }
 
 test "a store keeps no changes unless it's asked to" {
-  folder.create("store", each(all_policies))
+  new_store(each(all_policies))
   _ = session.run(Store.open("store", 1), script.parse("begin\nput a 1\ncommit"), step => {
     expect step.changes.is_empty()
   })

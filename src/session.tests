@@ -1,13 +1,13 @@
 import system { FakeDisk }
 import unix { FakeProcess }
-import ./folder
+import ./fresh { new_store }
 import ./policy { redo_log }
 
 with Fs, Disk, FileInfo, FileControl = FakeDisk.new(), Process = FakeProcess.new()
 
 // Runs the lines with one page of memory and a redo log, and leaves out the plain outcomes.
 fn outcomes(lines: [Str]) -> List<Outcome> {
-  folder.create("store", redo_log)
+  new_store(redo_log)
   var found = List<Outcome>()
   _ = run(Store.open("store", 1), script.parse(lines.join("\n")), step => {
     if step.outcome is not :done { found.push(step.outcome) }

@@ -7,6 +7,7 @@ import unix { FakeProcess }
 import ./envelope
 import ./event { Event, StoreFile }
 import ./folder
+import ./fresh { new_store }
 import ./log_entry { Entry }
 import ./page
 import ./policy { Policy, all_policies }
@@ -180,7 +181,7 @@ test "a run and its recovery show each call that the disk got, in order" (
   write = 1 + Sim.below(lines.size)
   kill = sim.one_of(["", "kill", "kill after write {write}", "kill during write {write}"])
   lines.insert(Sim.below(lines.size + 1), kill)
-  folder.create("store", policy)
+  new_store(policy)
 
   var running = Witness {}, events = List<Event>()
   with Disk = edit running {
@@ -228,7 +229,7 @@ fn identities(files: [StoreFile]) -> List<Int> {
 test "the files that are said to be saved afresh are new ones" {
   policy = each(all_policies)
   has_sync_failed = each(false, true)
-  folder.create("store", policy)
+  new_store(policy)
   opened = Store.open("store", 1)
   if has_sync_failed { Fs.failing_syncs = 1 }
   _ = session.run(opened, script.parse("begin\nput a 1\ncommit"), _ => {}) catch io.Error(_) {}

@@ -1,6 +1,6 @@
 import system { FakeDisk }
 import unix { FakeProcess }
-import ./folder
+import ./fresh { new_store }
 import ./policy { full_log, undo_log }
 
 with Fs, Disk, FileInfo, FileControl = FakeDisk.new(), Process = FakeProcess.new()
@@ -12,7 +12,7 @@ fn Store.records(edit self) -> Map<Text, Text> {
 }
 
 test "a record may be longer than a page, and than the pool" {
-  folder.create("store", each(full_log, undo_log))
+  new_store(each(full_log, undo_log))
   key = "k".repeat(5000)
   value = "é".repeat(20_000)
   var store = Store.open("store", 1)
@@ -68,7 +68,7 @@ test "every policy agrees with a plain map, through aborts, refusals and power c
   transactions: Transactions,
   seed: u8,
 ) {
-  folder.create("store", policy)
+  new_store(policy)
   var store = Store.open("store", memory), committed = Map<Text, Text>()
   for tag, transaction in transactions {
     var model = copy committed

@@ -1,25 +1,14 @@
-import io
 import sim
 import system { FakeDisk }
 import unix { FakeProcess }
+import ./fresh { empty_scratch, try_script }
 import ./policy { all_policies }
-import ./trial { Trial }
 import ./workload { Memory, Workload, lines_of }
 
 with Fs, Disk, FileInfo, FileControl = FakeDisk.new(), Process = FakeProcess.new()
 
-fn empty_scratch() -> Path {
-  io.remove_tree("scratch")
-  io.make_folders("scratch")
-  "scratch"
-}
-
 fn swept(policy: Policy, lines: [Text], memory: Capacity) -> Sweep {
   run(empty_scratch(), policy, script.parse(lines.join("\n")), memory)
-}
-
-fn compared(policy: Policy, lines: [Text], memory: Capacity, without: Omission?) -> Trial {
-  trial.run(empty_scratch(), policy, script.parse(lines.join("\n")), memory, without)
 }
 
 test "each row agrees with a comparison of the script killed at that point" (
@@ -37,9 +26,10 @@ test "each row agrees with a comparison of the script killed at that point" (
     // The last row's write is one that never comes.
     kill = Kill { write: index / 2 + 1, tears: index % 2 == 0 }
     lines[at] = "kill {if kill.tears { "during" } else { "after" }} write {kill.write}"
-    expect row.without_undo == compared(policy, lines, memory, :undo).outcome()
-    expect row.without_redo == compared(policy, lines, memory, :redo).outcome()
-    full = compared(policy, lines, memory, none)
+    source = lines.join("\n")
+    expect row.without_undo == try_script(policy, source, memory, :undo).outcome()
+    expect row.without_redo == try_script(policy, source, memory, :redo).outcome()
+    full = try_script(policy, source, memory)
     expect row.full == full.outcome()
 
     last = full.steps.last() else panic("a run has a step")

@@ -1,9 +1,8 @@
 // The switches mean what they say, going by the files themselves, before any recovery.
-import io
 import system { FakeDisk }
 import unix { FakeProcess }
 import ./drive { Drive, Kill, Killed }
-import ./folder
+import ./fresh { new_pager }
 import ./page
 import ./pager { Pager, Refused }
 import ./policy { Policy, all_policies, redo_log, shadow_pages }
@@ -118,12 +117,6 @@ fn History.run(edit self, edit pager: Pager, transaction: Transaction) {
     pager.checkpoint()
     expect in_data_file(@policy) == @current
   }
-}
-
-fn new_pager(policy: Policy, memory: Memory) -> Pager {
-  io.remove_tree("store")
-  folder.create("store", policy)
-  Pager.open("store", memory)
 }
 
 test "without steal, no write ever replaces a page with an unfinished one" (

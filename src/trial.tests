@@ -1,17 +1,11 @@
-import io
 import sim
 import system { FakeDisk }
 import unix { FakeProcess }
+import ./fresh { new_store, try_script }
 import ./policy { all_policies, redo_log, shadow_pages, undo_log }
 import ./workload { Memory, Workload, lines_of }
 
 with Fs, Disk, FileInfo, FileControl = FakeDisk.new(), Process = FakeProcess.new()
-
-fn try_script(policy: Policy, source: Str, memory: Capacity) -> Trial {
-  io.remove_tree("scratch")
-  io.make_folders("scratch")
-  run("scratch", policy, script.parse(source), memory)
-}
 
 // A transaction that fills three pages.
 fn twelve_records() -> Text {
@@ -186,7 +180,7 @@ test "a flush shows a hold just if it takes steal, and that costs nothing" (work
 
 test "the costs that are shown are the calls that the disk got" {
   policy = each(all_policies)
-  folder.create("store", policy)
+  new_store(policy)
   opened = Store.open("store", if policy.steals { 1 } else { 3 })
   (writes_before, syncs_before) = (Disk.write_at.calls.size, Disk.sync_yielding.calls.size)
   var events = List<Event>()
@@ -238,7 +232,6 @@ test "the outcome is the one that a plain model gives" (workload: Workload, memo
   write = 1 + Sim.below(8)
   kill = sim.one_of(["", "kill", "kill after write {write}", "kill during write {write}"])
   lines.insert(Sim.below(lines.size + 1), kill)
-  io.make_folders("scratch")
-  trial = run("scratch", policy, script.parse(lines.join("\n")), memory, without)
+  trial = try_script(policy, lines.join("\n"), memory, without)
   expect trial.outcome() == plain_outcome(trial)
 }
