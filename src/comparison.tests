@@ -5,7 +5,7 @@ import ./fresh { try_script }
 import ./policy { all_policies, shadow_pages }
 import ./script { Line }
 import ./session { Outcome }
-import ./workload { Memory, Workload, lines_of }
+import ./workload { Memory, Workload, insert_kill, lines_of, real_kills }
 
 with Fs, Disk, FileInfo, FileControl = FakeDisk.new(), Process = FakeProcess.new()
 
@@ -85,8 +85,7 @@ test "the counts of repairs agree with the recovery steps that are shown" (
 ) {
   set_time_limit(120s)
   var lines = lines_of(workload)
-  kill = sim.one_of(["kill", "kill after write 3", "kill during write 3"])
-  lines.insert(lines.size - Sim.below(3), kill)
+  _ = insert_kill(edit lines, real_kills, write: 3, earliest: lines.size - 2)
   without = sim.one_of([none, some(Omission.undo), some(Omission.redo)])
   tried = try_script(each(all_policies), lines.join("\n"), memory, without)
 

@@ -7,6 +7,7 @@ import tasks
 import unix { SignalKind }
 
 import ./policy { full_log, redo_log, shadow_pages, undo_log }
+import ./workload { put_each }
 
 const five_records = "begin\nput a 1\nput b 2\nput c 3\nput d 4\nput e 5\ncommit\n"
 
@@ -217,11 +218,6 @@ test "with the memory that they need, no policy refuses" with scenarios {
     expect row(output, "transactions refused") == ["0", "0", "0", "0"]
     expect not output.contains("SCRIPT") and not output.contains("REFUSALS")
   })
-}
-
-// A transaction that gives each of the one-letter keys the value 1.
-fn put_each(keys: Str) -> Text {
-  "begin\n" + keys.char_list().map(key => "put {key} 1\n").join("") + "commit\n"
 }
 
 test "a kill at a write doesn't lower the memory needed" with scenarios {

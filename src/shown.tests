@@ -14,7 +14,7 @@ import ./policy { Policy, all_policies }
 import ./script
 import ./session
 import ./store { Store }
-import ./workload { Memory, Workload, lines_of }
+import ./workload { KillKind, Memory, Workload, insert_kill, lines_of }
 
 with Fs, Disk, FileInfo, FileControl = FakeDisk.new(), Process = FakeProcess.new()
 
@@ -179,8 +179,7 @@ test "a run and its recovery show each call that the disk got, in order" (
   policy = each(all_policies)
   var lines = lines_of(workload)
   write = 1 + Sim.below(lines.size)
-  kill = sim.one_of(["", "kill", "kill after write {write}", "kill during write {write}"])
-  lines.insert(Sim.below(lines.size + 1), kill)
+  _ = insert_kill(edit lines, KillKind.all, write)
   new_store(policy)
 
   var running = Witness {}, events = List<Event>()

@@ -2,6 +2,7 @@ import system { FakeDisk }
 import unix { FakeProcess }
 import ./fresh { new_store }
 import ./policy { full_log, undo_log }
+import ./workload { Key, Length, Memory }
 
 with Fs, Disk, FileInfo, FileControl = FakeDisk.new(), Process = FakeProcess.new()
 
@@ -25,15 +26,10 @@ test "a record may be longer than a page, and than the pool" {
   expect reopened.get(key) == value
 }
 
-type Key = a | b | c | d | e | f
-
-// A value of this many slots. With four to a page, a few records fill a small pool.
-type Length = Int where 1 <= it <= 6
 type Step = put(Key, Length) | delete(Key) | get(Key)
 type Ending = commit | abort | commit_and_checkpoint | commit_and_crash | crash
 type Transaction { steps: List<Step>, ending: Ending } where steps.size <= 6
 type Transactions = List<Transaction> where it.size <= 10
-type Memory = Int where 1 <= it <= 4
 
 // Takes the steps in the store and in the model, and returns false if the store refused one.
 fn take_steps(edit store: Store, edit model: Map<Text, Text>, steps: [Step], tag: Int) -> Bool {

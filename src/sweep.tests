@@ -3,7 +3,7 @@ import system { FakeDisk }
 import unix { FakeProcess }
 import ./fresh { empty_scratch, try_script }
 import ./policy { all_policies }
-import ./workload { Memory, Workload, lines_of }
+import ./workload { KillKind, Memory, Workload, at_a_write, insert_kill, lines_of }
 
 with Fs, Disk, FileInfo, FileControl = FakeDisk.new(), Process = FakeProcess.new()
 
@@ -19,13 +19,13 @@ test "each row agrees with a comparison of the script killed at that point" (
   policy = each(all_policies)
   var lines = lines_of(workload)
   lines.truncate(lines.size - Sim.below(3))
-  at = Sim.below(lines.size + 1)
-  lines.insert(at, sim.one_of(["kill after write 1", "kill during write 7"]))
+  at = insert_kill(edit lines, at_a_write, write: sim.one_of([1, 7]))
   found = swept(policy, lines, memory)
   for index, row in found.rows {
     // The last row's write is one that never comes.
     kill = Kill { write: index / 2 + 1, tears: index % 2 == 0 }
-    lines[at] = "kill {if kill.tears { "during" } else { "after" }} write {kill.write}"
+    kind: KillKind = if kill.tears { :during_write } else { :after_write }
+    lines[at] = kind.line(kill.write)
     source = lines.join("\n")
     expect row.without_undo == try_script(policy, source, memory, :undo).outcome()
     expect row.without_redo == try_script(policy, source, memory, :redo).outcome()

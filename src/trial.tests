@@ -3,7 +3,9 @@ import system { FakeDisk }
 import unix { FakeProcess }
 import ./fresh { new_store, try_script }
 import ./policy { all_policies, redo_log, shadow_pages, undo_log }
-import ./workload { Memory, Workload, lines_of }
+import ./workload {
+  KillKind, Memory, Workload, at_a_write, insert_kill, lines_of, put_each, real_kills,
+}
 
 with Fs, Disk, FileInfo, FileControl = FakeDisk.new(), Process = FakeProcess.new()
 
@@ -30,11 +32,6 @@ test "the memory needed is the least with which nothing is refused" {
   expect trial.pages_needed == if policy.steals { 1 } else { 3 }
   expect trial.refusals.is_empty() == (memory >= trial.pages_needed)
   expect trial.records?.size == if trial.refusals.is_empty() { 12 } else { 0 }
-}
-
-// A transaction that gives each of the one-letter keys the value 1.
-fn put_each(keys: Str) -> Text {
-  "begin\n" + keys.char_list().map(key => "put {key} 1\n").join("") + "commit\n"
 }
 
 // Whether the script is run with no refusal in each size of memory, from one page up.
@@ -81,8 +78,7 @@ test "the memory needed is the first size that fits with no kill at a write" (
   var lines = lines_of(before) + lines_of(after), least = 1
   while not try_script(policy, lines.join("\n"), least).refusals.is_empty() { least += 1 }
 
-  kill = "kill {sim.one_of(["after", "during"])} write {write}"
-  lines.insert(Sim.below(lines.size + 1), kill)
+  _ = insert_kill(edit lines, at_a_write, write)
   for memory in [1, least, 99] {
     expect try_script(policy, lines.join("\n"), memory).pages_needed == least
   }
@@ -95,8 +91,7 @@ test "wherever a kill falls, the memory needed is enough, and the same for both 
 ) {
   set_time_limit(120s)
   var lines = lines_of(workload)
-  kill = each("kill", "kill after write {write}", "kill during write {write}")
-  lines.insert(Sim.below(lines.size + 1), kill)
+  _ = insert_kill(edit lines, [each(real_kills)], write)
   source = lines.join("\n")
   trials = all_policies.map(policy => try_script(policy, source, memory))
   [first, second] = trials.filter(trial => not trial.policy.steals) else panic("not two")
@@ -229,9 +224,7 @@ test "the outcome is the one that a plain model gives" (workload: Workload, memo
   policy = each(all_policies)
   without = each(Omission.all)
   var lines = lines_of(workload)
-  write = 1 + Sim.below(8)
-  kill = sim.one_of(["", "kill", "kill after write {write}", "kill during write {write}"])
-  lines.insert(Sim.below(lines.size + 1), kill)
+  _ = insert_kill(edit lines, KillKind.all, write: 1 + Sim.below(8))
   trial = try_script(policy, lines.join("\n"), memory, without)
   expect trial.outcome() == plain_outcome(trial)
 }

@@ -1,4 +1,5 @@
-// Generated transactions, written out as a script.
+// Scripts for tests: generated transactions, and a kill to put among them.
+import sim
 import ./slots
 
 pub type Key = a | b | c | d | e | f
@@ -41,4 +42,36 @@ pub fn lines_of(workload: Workload, tag: Int = 0) -> List<Text> {
 
 fn value(word: Str, length: Length) -> Text {
   word.repeat((length * slots.piece_size - 100) / word.size)
+}
+
+// A transaction that gives each of the one-letter keys the value 1.
+pub fn put_each(keys: Str) -> Text {
+  "begin\n" + keys.char_list().map(key => "put {key} 1\n").join("") + "commit\n"
+}
+
+pub type KillKind = no_kill | plain | after_write | during_write
+
+pub const at_a_write: List<KillKind> = [:after_write, :during_write]
+pub const real_kills: List<KillKind> = [:plain, :after_write, :during_write]
+
+pub fn KillKind.line(self, write: Int) -> Text {
+  match self {
+    :no_kill => ""
+    :plain => "kill"
+    :after_write => "kill after write {write}"
+    :during_write => "kill during write {write}"
+  }
+}
+
+// Draws a kill of one of those kinds, and puts it anywhere from the index `earliest` to the end.
+// Returns its index.
+pub fn insert_kill(
+  edit lines: List<Text>,
+  kinds: [KillKind],
+  write: Int,
+  earliest: Int = 0,
+) -> Int {
+  at = earliest + Sim.below(lines.size + 1 - earliest)
+  lines.insert(at, sim.one_of(kinds).line(write))
+  at
 }
