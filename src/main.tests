@@ -9,20 +9,12 @@ import unix { SignalKind }
 import ./policy { full_log, redo_log, shadow_pages, undo_log }
 import ./workload { put_each }
 
-const five_records = "begin\nput a 1\nput b 2\nput c 3\nput d 4\nput e 5\ncommit\n"
+pub const five_records = "begin\nput a 1\nput b 2\nput c 3\nput d 4\nput e 5\ncommit\n"
 
-fn with_tool(scene: fn()) { scenarios.run(main, autostart: false, scene) }
-
-// A simulated machine's working folder starts with a folder in it, for a server's data.
-fn in_empty_folder(scene: fn()) {
-  with_tool(() => {
-    io.remove_tree("data")
-    scene()
-  })
-}
+pub fn with_tool(scene: fn()) { scenarios.run(main, autostart: false, scene) }
 
 // Runs the scene on a machine that has an empty store called s.
-fn with_store(policy: Policy, scene: fn()) {
+pub fn with_store(policy: Policy, scene: fn()) {
   steal = if policy.steals { "yes" } else { "no" }
   force = if policy.forces { "yes" } else { "no" }
   with_tool(() => {
@@ -31,86 +23,7 @@ fn with_store(policy: Policy, scene: fn()) {
   })
 }
 
-test "records last from one run to the next" with scenarios {
-  with_store(each(all_policies), () => {
-    expect run_command("run s -", five_records) == CommandResult { stdout: "T1 committed\n" }
-    expect run_command("run s -", "begin\ndelete a\nput e two words\ncommit\nget a\nget e")
-      == CommandResult { stdout: "T1 committed\na is absent\ne = two words\n" }
-    expect run_command("show s") == CommandResult { stdout: "b = 2\nc = 3\nd = 4\ne = two words\n" }
-  })
-}
-
-test "a store can be made in the folder that I'm in, and used at once" with scenarios {
-  in_empty_folder(() => {
-    expect run_command("create . --steal yes --force no") == CommandResult {}
-    expect run_command("run . -", "begin\nput ann 100\ncommit\nbegin\nput ann 0\nkill\n")
-      == CommandResult { stdout: "T1 committed\nkilled at line 6\n" }
-    expect run_command("create . --steal no --force yes")
-      == complaint(3, "can't create the store: it already exists")
-    expect run_command("show .") == CommandResult { stdout: "ann = 100\n" }
-  })
-}
-
-test "a transaction that doesn't fit is refused, with the pages that were held" with scenarios {
-  with_store(each(redo_log, shadow_pages), () => {
-    expect run_command("run s - --memory 1", five_records) == CommandResult {
-      exit_code: 1,
-      stdout: "T1 refused at line 6: no room for page 1, as no-steal can't release page 0\n",
-    }
-
-    expect run_command("show s") == CommandResult {}
-  })
-}
-
-test "a killed run is traced, and then recovered" with scenarios {
-  with_store(undo_log, () => {
-    expect run_command("run s - --trace", "begin\nput a 1\nkill during write 1\ncommit").stdout
-      == """
-        recovery: undo log (steal, force)
-          nothing to do
-        1: begin
-        2: put a 1
-          log T1 old page 0
-        3: kill during write 1
-        4: commit
-          sync log
-          TORN write page 0 (force)
-        killed at line 4
-
-        """
-    expect run_command("recover s").stdout == """
-      recovery: undo log (steal, force)
-        scan 1 log record
-        T1 unfinished: undo
-        write page 0 (undo)
-        sync data
-        empty log
-        sync log
-
-      """
-    expect run_command("show s") == CommandResult {}
-  })
-}
-
-fn data_file_has(text: Str) -> Bool {
-  (read_file_bytes("s/data") else panic("a store has a data file")).contains(text)
-}
-
-test "the switches decide what a killed run leaves in the data file" with scenarios {
-  policy = each(all_policies)
-  with_store(policy, () => {
-    _ = run_command("run s -", "begin\nput a finished\ncommit\nkill")
-    expect data_file_has("finished") == policy.forces
-    _ = run_command(
-      "run s - --memory 1",
-      five_records.replace("a 1", "a doubtful").replace("commit", "kill"),
-    )
-    expect data_file_has("doubtful") == policy.steals
-    expect run_command("show s") == CommandResult { stdout: "a = finished\n" }
-  })
-}
-
-fn complaint(exit_code: Int, message: Str) -> CommandResult {
+pub fn complaint(exit_code: Int, message: Str) -> CommandResult {
   CommandResult { exit_code, stderr: "survive: {message}\n" }
 }
 
@@ -131,64 +44,6 @@ test "each kind of failure has its message and exit code" with scenarios {
       == complaint(3, "can't create the store: it already exists")
     write_file("s/data", "x".repeat(4096))
     expect run_command("show s") == complaint(3, "the store is damaged: page 0 is corrupt")
-  })
-}
-
-test "a record that has lost a page is reported, and never shown in part" with scenarios {
-  with_store(undo_log, () => {
-    expect run_command("run s -", "begin\nput a {"x".repeat(6000)}\ncommit").exit_code == 0
-    whole = read_file_bytes("s/data") else panic("a store has a data file")
-    write_file("s/data", whole[..4096])
-    expect run_command("show s")
-      == complaint(3, "the store is damaged: a record in page 0 is broken")
-    write_file("s/policy", "")
-    expect run_command("show s") == complaint(3, "the store is damaged: its policy is corrupt")
-  })
-}
-
-test "a torn record is ignored, even if its value holds an envelope" with scenarios {
-  // These are the size and the checksum of an empty envelope at byte 190, which is where they land.
-  value = ("x".repeat(24) + "\u{0}".repeat(8) + "\u{12}H>g").pad_end(600, 'x')
-  with_store(redo_log, () => {
-    source = "begin\nput ann 1\ncommit\nbegin\nput bob {value}\nkill during write 1\ncommit"
-    expect run_command("run s -", source).stdout == "T1 committed\nkilled at line 7\n"
-    expect run_command("show s") == CommandResult { stdout: "ann = 1\n" }
-  })
-}
-
-test "a flipped bit in the policy never costs a commit, or shows part of another" with scenarios {
-  policy = each(undo_log, redo_log, full_log)
-  with_store(policy, () => {
-    ending = each("kill", "checkpoint\nbegin\nput a 0\nput e 0\nkill")
-    _ = run_command("run s - --memory {if policy.steals { 1 } else { 2 }}", five_records + ending)
-    whole = read_file_bytes("s/policy") else panic("a store has a policy")
-    var flipped = copy whole
-    flipped[each(0..whole.size)] ^= 1
-    write_file("s/policy", flipped)
-
-    // If the damage is reported, then mending it has to bring the records back.
-    if run_command("recover s").exit_code == 3 { write_file("s/policy", whole) }
-    expect run_command("show s") == CommandResult { stdout: "a = 1\nb = 2\nc = 3\nd = 4\ne = 5\n" }
-  })
-}
-
-test "two runs at once act as if one ran after the other" with scenarios {
-  with_store(each(all_policies), () => {
-    write_file("first", "begin\nput a 1\nput b 1\ncommit")
-    write_file("second", "begin\nput a 2\nput c 2\ncommit")
-    check_concurrent("run s first", each("run s second", "show s"), reads: ["show s"], busy: [
-      "another run is using the store",
-    ])
-  })
-}
-
-test "two creates at once act as if one ran after the other" with scenarios {
-  in_empty_folder(() => {
-    name = each(".", "missing")
-    check_concurrent(
-      "create {name} --steal no --force yes",
-      each("create {name} --steal yes --force no", "create {name} --steal no --force yes"),
-    )
   })
 }
 
@@ -372,17 +227,6 @@ test "a record whose value is the word absent doesn't look missing" with scenari
 test "an empty script costs nothing" with scenarios {
   with_tool(() => {
     expect row(run_command("compare -").stdout, "bytes written") == ["0", "0", "0", "0"]
-  })
-}
-
-test "whatever fails, a run's transaction is all there or not at all" with scenarios {
-  set_time_limit(120s)
-  policy = each(all_policies)
-  with_store(policy, () => {
-    expect run_command("run s -", five_records + "kill").exit_code == 0
-    write_file("move", "begin\nput a 0\nput e 6\ncommit")
-    memory = if policy.steals { 1 } else { 2 }
-    check_all_or_nothing("run s move --memory {memory}", reads: ["show s"])
   })
 }
 
@@ -751,84 +595,6 @@ test "in the lesson's example, the full log needs both parts at the same kill po
   })
 }
 
-test "a flush is traced, and redo writes its page again" with scenarios {
-  with_store(full_log, () => {
-    source = "begin\nput a 1\nput b 1\nput c 1\nput d 1\nput e 1\ncommit\nflush page 1\n"
-      + "flush page 1\nflush page 7\nbegin\nput f 1\nput g 1\nput h 1\nflush page 0\n"
-      + "put i 1\ncommit\nkill\n"
-    traced = """
-      recovery: undo+redo log (steal, no-force)
-        nothing to do
-      1: begin
-      2: put a 1
-        log T1 old page 0
-      3: put b 1
-      4: put c 1
-      5: put d 1
-      6: put e 1
-        log T1 old page 1
-      7: commit
-        log T1 new page 0
-        log T1 new page 1
-        log T1 commit
-        sync log
-      T1 committed
-      8: flush page 1
-        write page 1 (flush)
-      9: flush page 1
-      10: flush page 7
-      11: begin
-      12: put f 1
-        log T2 old page 1
-      13: put g 1
-      14: put h 1
-      15: flush page 0
-        write page 0 (flush)
-      16: put i 1
-        log T2 old page 2
-      17: commit
-        log T2 new page 1
-        log T2 new page 2
-        log T2 commit
-        sync log
-      T2 committed
-      18: kill
-      killed at line 18
-
-      """
-    expect run_command("run s - --trace", source) == CommandResult { stdout: traced }
-    recovered = """
-      recovery: undo+redo log (steal, no-force)
-        scan 10 log records
-        T1 committed: redo
-        T2 committed: redo
-        write page 0 (redo)
-        write page 1 (redo)
-        write page 1 (redo)
-        write page 2 (redo)
-        sync data
-        empty log
-        sync log
-
-      """
-    expect run_command("recover s") == CommandResult { stdout: recovered }
-  })
-}
-
-test "a flush prints nothing, and reaches the data file unless that takes steal" with scenarios {
-  policy = each(all_policies)
-  with_store(policy, () => {
-    source = "begin\nput a finished\ncommit\nflush page 0\nflush page 99999999999999999999\nkill"
-    expect run_command("run s -", source)
-      == CommandResult { stdout: "T1 committed\nkilled at line 6\n" }
-    expect data_file_has("finished")
-    expect run_command("run s -", "begin\nput a doubtful\nflush page 0\nget a\nkill")
-      == CommandResult { stdout: "a = doubtful\nkilled at line 5\n" }
-    expect data_file_has("doubtful") == policy.steals
-    expect run_command("show s") == CommandResult { stdout: "a = finished\n" }
-  })
-}
-
 test "a wrong flush is a mistake, and an unknown statement's message lists flush" with scenarios {
   with_tool(() => {
     expect run_command("compare -", "begin\nput a 1\ncommit\nflush page -1\n")
@@ -1098,37 +864,6 @@ test "a page that recovery writes twice is repaired once" with scenarios {
     output = run_command("compare - --summary", transfer).stdout
     expect row(output, "pages repaired") == ["0", "3", "2", "3"]
     expect row(output, "writes to repair them") == ["0", "3", "2", "5"]
-  })
-}
-
-test "a flush that takes steal shows that its page is held, and is no kill point" with scenarios {
-  with_store(redo_log, () => {
-    source = "begin\nput a 1\ncommit\nbegin\nput a 2\nkill after write 1\nflush page 0\n"
-      + "flush page 1\ncommit\n"
-    traced = """
-      recovery: redo log (no-steal, no-force)
-        nothing to do
-      1: begin
-      2: put a 1
-      3: commit
-        log T1 new page 0
-        log T1 commit
-        sync log
-      T1 committed
-      4: begin
-      5: put a 2
-      6: kill after write 1
-      7: flush page 0
-        hold page 0 (no-steal)
-      8: flush page 1
-      9: commit
-        log T2 new page 0
-      killed at line 9
-
-      """
-    expect run_command("run s - --trace", source) == CommandResult { stdout: traced }
-    expect run_command("run s -", "get a\nbegin\nput a 3\nflush page 0\nabort\nget a\n")
-      == CommandResult { stdout: "a = 1\nT1 aborted\na = 1\n" }
   })
 }
 
