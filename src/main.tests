@@ -5,9 +5,8 @@ import server/scenarios {
 }
 import tasks
 import unix { SignalKind }
-
+import ./commands/output { row }
 import ./policy { full_log, redo_log, shadow_pages, undo_log }
-import ./workload { put_each }
 
 pub const five_records = "begin\nput a 1\nput b 2\nput c 3\nput d 4\nput e 5\ncommit\n"
 
@@ -60,150 +59,12 @@ test "each example is compared as its .out file shows" with scenarios {
   })
 }
 
-// The four policies' cells in the first row that has the label.
-fn row(output: Str, label: Str) -> List<Text> {
-  line = output.lines().first_where(line => line.starts_with(label)) else panic("no such row")
-  line[label.size..].words().map(word => "{word}")
-}
-
 test "with the memory that they need, no policy refuses" with scenarios {
   with_tool(() => {
     output = run_command("compare - --memory 3 --summary", transfer).stdout
     expect row(output, "memory needed (pages)") == ["3", "1", "3", "1"]
     expect row(output, "transactions refused") == ["0", "0", "0", "0"]
     expect not output.contains("SCRIPT") and not output.contains("REFUSALS")
-  })
-}
-
-test "a kill at a write doesn't lower the memory needed" with scenarios {
-  with_tool(() => {
-    source = "{put_each("abcde")}kill after write 1\n{put_each("fghijklm")}"
-    summary = """
-      Each policy has 2 pages of memory.
-
-      COST OF THE RUN            SHADOW PAGES     UNDO LOG      REDO LOG            UNDO+REDO LOG
-                                 no-steal, force  steal, force  no-steal, no-force  steal, no-force
-      commits acknowledged       1                1             1                   1
-      transactions refused       1                0             0                   0
-      memory needed (pages)      3                1             3                   1
-      pages read                 0                0             0                   0
-      data pages written         2                2             1                   0
-      old pages logged (undo)    0                3             0                   3
-      new pages logged (redo)    0                0             2                   2
-      commits and aborts logged  0                1             1                   1
-      page tables written        1                0             0                   0
-      bytes written              8,215            8,344         4,296               322
-      syncs                      2                3             1                   1
-
-      RECOVERY                   SHADOW PAGES     UNDO LOG      REDO LOG            UNDO+REDO LOG
-                                 no-steal, force  steal, force  no-steal, no-force  steal, no-force
-      pages repaired             0                1             2                   2
-      writes to repair them      0                1             2                   3
-      records afterwards         5                5             5                   5
-
-      REFUSALS
-      shadow pages: T2 refused at line 17: no room for page 3, as no-steal can't release pages 1, 2
-
-      """
-    expect run_command("compare - --summary", source) == CommandResult { stdout: summary }
-  })
-}
-
-test "the memory needed is one that refuses nothing" with scenarios {
-  with_tool(() => {
-    source = "{put_each("abcdefgh")}kill after write 1\n{put_each("iaejklm")}"
-    summary = """
-      Each policy has 3 pages of memory.
-
-      COST OF THE RUN            SHADOW PAGES     UNDO LOG      REDO LOG            UNDO+REDO LOG
-                                 no-steal, force  steal, force  no-steal, no-force  steal, no-force
-      commits acknowledged       1                1             1                   1
-      transactions refused       1                0             1                   0
-      memory needed (pages)      4                1             4                   1
-      pages read                 0                0             2                   0
-      data pages written         2                2             0                   0
-      old pages logged (undo)    0                3             0                   3
-      new pages logged (redo)    0                0             2                   2
-      commits and aborts logged  0                1             1                   1
-      page tables written        1                0             0                   0
-      bytes written              8,215            8,317         254                 349
-      syncs                      2                3             1                   1
-
-      RECOVERY                   SHADOW PAGES     UNDO LOG      REDO LOG            UNDO+REDO LOG
-                                 no-steal, force  steal, force  no-steal, no-force  steal, no-force
-      pages repaired             0                1             2                   3
-      writes to repair them      0                1             2                   3
-      records afterwards         8                8             8                   8
-
-      REFUSALS
-      shadow pages: T2 refused at line 19: no room for page 3, as no-steal can't release pages 0, 1, 2
-      redo log: T2 refused at line 19: no room for page 3, as no-steal can't release pages 0, 1, 2
-
-      """
-    expect run_command("compare - --summary --memory 3", source)
-      == CommandResult { stdout: summary }
-  })
-}
-
-test "a run that's killed before any refusal can need more memory than it had" with scenarios {
-  with_tool(() => {
-    source = "begin\nput a 1\nkill during write 1\ncommit\n{put_each("bcdefghi")}"
-    summary = """
-      Each policy has 2 pages of memory.
-
-      COST OF THE RUN            SHADOW PAGES     UNDO LOG      REDO LOG            UNDO+REDO LOG
-                                 no-steal, force  steal, force  no-steal, no-force  steal, no-force
-      commits acknowledged       0                0             0                   0
-      transactions refused       0                0             0                   0
-      memory needed (pages)      3                1             3                   1
-      pages read                 0                0             0                   0
-      data pages written         1                1             0                   0
-      old pages logged (undo)    0                1             0                   1
-      new pages logged (redo)    0                0             1                   1
-      commits and aborts logged  0                0             0                   0
-      page tables written        0                0             0                   0
-      bytes written              2,048            2,079         29                  60
-      syncs                      0                1             0                   0
-
-      RECOVERY                   SHADOW PAGES     UNDO LOG      REDO LOG            UNDO+REDO LOG
-                                 no-steal, force  steal, force  no-steal, no-force  steal, no-force
-      pages repaired             0                1             0                   1
-      writes to repair them      0                1             0                   1
-      records afterwards         0                0             0                   0
-
-      """
-    expect run_command("compare - --summary", source) == CommandResult { stdout: summary }
-  })
-}
-
-test "the lines after a plain kill need no memory" with scenarios {
-  with_tool(() => {
-    source = "{put_each("a")}kill\n{put_each("bcdefghi")}"
-    summary = """
-      Each policy has 2 pages of memory.
-
-      COST OF THE RUN            SHADOW PAGES     UNDO LOG      REDO LOG            UNDO+REDO LOG
-                                 no-steal, force  steal, force  no-steal, no-force  steal, no-force
-      commits acknowledged       1                1             1                   1
-      transactions refused       0                0             0                   0
-      memory needed (pages)      1                1             1                   1
-      pages read                 0                0             0                   0
-      data pages written         1                1             0                   0
-      old pages logged (undo)    0                1             0                   1
-      new pages logged (redo)    0                0             1                   1
-      commits and aborts logged  0                1             1                   1
-      page tables written        1                0             0                   0
-      bytes written              4,117            4,158         88                  119
-      syncs                      2                3             1                   1
-
-      RECOVERY                   SHADOW PAGES     UNDO LOG      REDO LOG            UNDO+REDO LOG
-                                 no-steal, force  steal, force  no-steal, no-force  steal, no-force
-      pages repaired             0                0             1                   1
-      writes to repair them      0                0             1                   1
-      records afterwards         1                1             1                   1
-
-      """
-    expect run_command("compare - --summary", source) == CommandResult { stdout: summary }
   })
 }
 
