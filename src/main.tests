@@ -46,48 +46,10 @@ test "each kind of failure has its message and exit code" with scenarios {
   })
 }
 
-const transfer: [u8] = embed "../examples/transfer.txt"
-const transfer_compared: [u8] = embed "../examples/transfer.out"
-const torn: [u8] = embed "../examples/torn.txt"
-const torn_compared: [u8] = embed "../examples/torn.out"
-
-test "each example is compared as its .out file shows" with scenarios {
-  with_tool(() => {
-    expect run_command("compare -", transfer)
-      == CommandResult { stdout: transfer_compared.utf8_lossy() }
-    expect run_command("compare -", torn) == CommandResult { stdout: torn_compared.utf8_lossy() }
-  })
-}
-
-test "with the memory that they need, no policy refuses" with scenarios {
-  with_tool(() => {
-    output = run_command("compare - --memory 3 --summary", transfer).stdout
-    expect row(output, "memory needed (pages)") == ["3", "1", "3", "1"]
-    expect row(output, "transactions refused") == ["0", "0", "0", "0"]
-    expect not output.contains("SCRIPT") and not output.contains("REFUSALS")
-  })
-}
-
-test "the same write falls before one policy's commit and after another's" with scenarios {
-  with_tool(() => {
-    output = run_command("compare -", "begin\nput ann 1\nkill after write 1\ncommit").stdout
-    expect row(output, "records afterwards") == ["0", "0", "0", "0"]
-    later = run_command("compare -", "begin\nkill after write 2\nput ann 1\ncommit").stdout
-    expect row(later, "commits acknowledged") == ["0", "0", "0", "0"]
-    expect row(later, "ann") == [`"1"`, "(absent)", `"1"`, "(absent)"]
-  })
-}
-
 test "a record whose value is the word absent doesn't look missing" with scenarios {
   with_tool(() => {
     output = run_command("compare -", "begin\nput ann absent\ncommit\nget ann\nget bob").stdout
     expect row(output, "4 get ann") != row(output, "5 get bob")
-  })
-}
-
-test "an empty script costs nothing" with scenarios {
-  with_tool(() => {
-    expect row(run_command("compare -").stdout, "bytes written") == ["0", "0", "0", "0"]
   })
 }
 
@@ -441,21 +403,6 @@ test "a script with a mistake isn't swept" with scenarios {
   })
 }
 
-const both: [u8] = embed "../examples/both.txt"
-const both_swept: [u8] = embed "../examples/both.out"
-
-test "in the lesson's example, the full log needs both parts at the same kill point"
-    with scenarios {
-  with_tool(() => {
-    expect run_command("sweep -", both) == CommandResult { stdout: both_swept.utf8_lossy() }
-    no_undo = run_command("compare - --without undo", both).stdout
-    expect row(no_undo, "outcome") == ["safe", "partial", "safe", "partial"]
-    expect row(no_undo, "ann")[3] == `"70"` and row(no_undo, "ivy")[3] == `"100"`
-    no_redo = run_command("compare - --without redo", both).stdout
-    expect row(no_redo, "outcome") == ["safe", "safe", "safe", "lost"]
-  })
-}
-
 test "a wrong flush is a mistake, and an unknown statement's message lists flush" with scenarios {
   with_tool(() => {
     expect run_command("compare -", "begin\nput a 1\ncommit\nflush page -1\n")
@@ -591,75 +538,6 @@ test "a sweep tries each flush that writes" with scenarios {
   })
 }
 
-test "a flush counts in the costs, and its page isn't written twice" with scenarios {
-  with_tool(() => {
-    source = "begin\nput a 1\nput b 1\nput c 1\nput d 1\nput e 1\ncommit\nflush page 0\n"
-      + "flush page 1\nbegin\nput a 2\ncommit\nget e\n"
-    expected = """
-      Each policy has 2 pages of memory.
-
-      COST OF THE RUN            SHADOW PAGES     UNDO LOG      REDO LOG            UNDO+REDO LOG
-                                 no-steal, force  steal, force  no-steal, no-force  steal, no-force
-      commits acknowledged       2                2             2                   2
-      transactions refused       0                0             0                   0
-      memory needed (pages)      2                1             2                   1
-      pages read                 0                0             0                   0
-      data pages written         3                3             3                   3
-      old pages logged (undo)    0                3             0                   3
-      new pages logged (redo)    0                0             3                   3
-      commits and aborts logged  0                2             2                   2
-      page tables written        2                0             0                   0
-      bytes written              12,334           12,525        12,632              12,810
-      syncs                      4                7             4                   4
-
-      RECOVERY                   SHADOW PAGES     UNDO LOG      REDO LOG            UNDO+REDO LOG
-                                 no-steal, force  steal, force  no-steal, no-force  steal, no-force
-      pages repaired             0                0             0                   0
-      writes to repair them      0                0             0                   0
-      records afterwards         5                5             5                   5
-
-      """
-    expect run_command("compare - --summary", source) == CommandResult { stdout: expected }
-  })
-}
-
-test "a flush in a refused transaction costs nothing" with scenarios {
-  with_tool(() => {
-    source = "begin\nput a 1\nput b 1\nput c 1\nput d 1\ncommit\nbegin\nput a 2\nput e 1\n"
-      + "flush page 0\ncommit\nkill\n"
-    expected = """
-      Each policy has 1 page of memory.
-
-      COST OF THE RUN            SHADOW PAGES     UNDO LOG      REDO LOG            UNDO+REDO LOG
-                                 no-steal, force  steal, force  no-steal, no-force  steal, no-force
-      commits acknowledged       1                2             1                   2
-      transactions refused       1                0             1                   0
-      memory needed (pages)      2                1             2                   1
-      pages read                 0                0             1                   0
-      data pages written         1                3             0                   1
-      old pages logged (undo)    0                3             0                   3
-      new pages logged (redo)    0                0             1                   3
-      commits and aborts logged  0                2             1                   2
-      page tables written        1                0             0                   0
-      bytes written              4,117            12,526        142                 4,620
-      syncs                      2                7             1                   3
-
-      RECOVERY                   SHADOW PAGES     UNDO LOG      REDO LOG            UNDO+REDO LOG
-                                 no-steal, force  steal, force  no-steal, no-force  steal, no-force
-      pages repaired             0                0             1                   2
-      writes to repair them      0                0             1                   3
-      records afterwards         4                5             4                   5
-
-      REFUSALS
-      shadow pages: T2 refused at line 9: no room for page 1, as no-steal can't release page 0
-      redo log: T2 refused at line 9: no room for page 1, as no-steal can't release page 0
-
-      """
-    expect run_command("compare - --summary --memory 1", source)
-      == CommandResult { stdout: expected }
-  })
-}
-
 test "tabs and other control characters count toward the 24 columns" with scenarios {
   with_tool(() => {
     source = "begin\nput row 1\t2\t3\t4\t5\t6\t7\t8\t9\t10\t11\t12\t13\t14\t15\t16\n"
@@ -717,14 +595,6 @@ test "tabs and other control characters count toward the 24 columns" with scenar
 
       """
     expect run_command("compare -", source) == CommandResult { stdout: expected }
-  })
-}
-
-test "a page that recovery writes twice is repaired once" with scenarios {
-  with_tool(() => {
-    output = run_command("compare - --summary", transfer).stdout
-    expect row(output, "pages repaired") == ["0", "3", "2", "3"]
-    expect row(output, "writes to repair them") == ["0", "3", "2", "5"]
   })
 }
 

@@ -1,10 +1,20 @@
 // The row "memory needed" of `compare`.
-import server/scenarios
+import server/scenarios { run_command }
 import ../main { with_tool }
 import ../workload { put_each }
+import ./examples { transfer }
 import ./output { checked_output, row }
 
 with scenarios
+
+test "with the memory that they need, no policy refuses" {
+  with_tool(() => {
+    output = run_command("compare - --memory 3 --summary", transfer).stdout
+    expect row(output, "memory needed (pages)") == ["3", "1", "3", "1"]
+    expect row(output, "transactions refused") == ["0", "0", "0", "0"]
+    expect not output.contains("SCRIPT") and not output.contains("REFUSALS")
+  })
+}
 
 test "a kill at a write doesn't lower the memory needed" {
   with_tool(() => {
