@@ -6,6 +6,7 @@ import server/scenarios {
 import tasks
 import unix { SignalKind }
 import ./commands/output { row }
+import ./commands/without { committed_transfer, open_transfer }
 import ./policy { full_log, redo_log, shadow_pages, undo_log }
 
 pub const five_records = "begin\nput a 1\nput b 2\nput c 3\nput d 4\nput e 5\ncommit\n"
@@ -50,211 +51,6 @@ test "a record whose value is the word absent doesn't look missing" with scenari
   with_tool(() => {
     output = run_command("compare -", "begin\nput ann absent\ncommit\nget ann\nget bob").stdout
     expect row(output, "4 get ann") != row(output, "5 get bob")
-  })
-}
-
-// Ann is on page 0 and eve on page 1, and a transfer between them is under way.
-const open_transfer = "begin\nput ann 100\nput bob 100\nput cat 100\nput dan 100\ncommit\n"
-  + "begin\nput eve 100\ncommit\ncheckpoint\nbegin\nput ann 70\nput eve 130\n"
-
-test "without undo, a stolen page shows half of a transfer" with scenarios {
-  with_tool(() => {
-    source = open_transfer + "kill\n"
-    expected = """
-      Each policy has 1 page of memory.
-      Recovery leaves out undo.
-
-      SCRIPT                     SHADOW PAGES             UNDO LOG                REDO LOG                   UNDO+REDO LOG
-                                 no-steal, force          steal, force            no-steal, no-force         steal, no-force
-      1 begin
-      2 put ann 100                                       log T1 old page 0                                  log T1 old page 0
-      3 put bob 100
-      4 put cat 100
-      5 put dan 100
-      6 commit                   write page 0 (shadow)    sync log                log T1 new page 0          log T1 new page 0
-                                 sync data                write page 0 (force)    log T1 commit              log T1 commit
-                                 write page table         sync data               sync log                   sync log
-                                 sync table-b             log T1 commit           => T1 committed            => T1 committed
-                                 empty table-a            sync log
-                                 => T1 committed          => T1 committed
-      7 begin
-      8 put eve 100                                       log T2 old page 1       write page 0 (evict)       write page 0 (evict)
-                                                                                                             log T2 old page 1
-      9 commit                   write page 1 (shadow)    sync log                log T2 new page 1          log T2 new page 1
-                                 sync data                write page 1 (force)    log T2 commit              log T2 commit
-                                 write page table         sync data               sync log                   sync log
-                                 sync table-a             log T2 commit           => T2 committed            => T2 committed
-                                 empty table-b            sync log
-                                 => T2 committed          => T2 committed
-      10 checkpoint                                       empty log               write page 1 (checkpoint)  write page 1 (checkpoint)
-                                                          sync log                sync data                  sync data
-                                                                                  empty log                  empty log
-                                                                                  sync log                   sync log
-      11 begin
-      12 put ann 70              read page 0              read page 0             read page 0                read page 0
-                                                          log T3 old page 0                                  log T3 old page 0
-      13 put eve 130             => T3 REFUSED            sync log                => T3 REFUSED              log T3 new page 0
-                                                          write page 0 (steal)                               sync log
-                                                          read page 1                                        write page 0 (steal)
-                                                          log T3 old page 1                                  read page 1
-                                                                                                             log T3 old page 1
-      14 kill                    => KILLED                => KILLED               => KILLED                  => KILLED
-
-      COST OF THE RUN            SHADOW PAGES             UNDO LOG                REDO LOG                   UNDO+REDO LOG
-                                 no-steal, force          steal, force            no-steal, no-force         steal, no-force
-      commits acknowledged       2                        2                       2                          2
-      transactions refused       1                        0                       1                          0
-      memory needed (pages)      2                        1                       2                          1
-      pages read                 1                        2                       1                          2
-      data pages written         2                        3                       2                          3
-      old pages logged (undo)    0                        4                       0                          4
-      new pages logged (redo)    0                        0                       2                          3
-      commits and aborts logged  0                        2                       2                          2
-      page tables written        2                        0                       0                          0
-      bytes written              8,236                    12,604                  8,444                      12,921
-      syncs                      4                        8                       4                          5
-
-      RECOVERY                   SHADOW PAGES             UNDO LOG                REDO LOG                   UNDO+REDO LOG
-                                 no-steal, force          steal, force            no-steal, no-force         steal, no-force
-      steps                      use table-a (version 2)  scan 2 log records      none                       scan 3 log records
-                                                          T3 unfinished: no undo                             T3 unfinished: no undo
-                                                          empty log                                          empty log
-                                                          sync log                                           sync log
-      pages repaired             0                        0                       0                          0
-      writes to repair them      0                        0                       0                          0
-      records afterwards         5                        5                       5                          5
-      outcome                    safe                     partial                 safe                       partial
-
-      RECORDS AFTERWARDS         SHADOW PAGES             UNDO LOG                REDO LOG                   UNDO+REDO LOG
-                                 no-steal, force          steal, force            no-steal, no-force         steal, no-force
-      ann                        "100"                    "70"                    "100"                      "70"
-      bob                        "100"                    "100"                   "100"                      "100"
-      cat                        "100"                    "100"                   "100"                      "100"
-      dan                        "100"                    "100"                   "100"                      "100"
-      eve                        "100"                    "100"                   "100"                      "100"
-
-      REFUSALS
-      shadow pages: T3 refused at line 13: no room for page 1, as no-steal can't release page 0
-      redo log: T3 refused at line 13: no room for page 1, as no-steal can't release page 0
-
-      """
-    expect run_command("compare - --without undo --memory 1", source)
-      == CommandResult { stdout: expected }
-  })
-}
-
-test "without redo, only the pages that were evicted show their commits" with scenarios {
-  with_tool(() => {
-    source =
-      open_transfer + "commit\nbegin\nput fay 1\nput gus 1\nput hal 1\nput ivy 1\ncommit\nkill\n"
-    expected = """
-      Each policy has 2 pages of memory.
-      Recovery leaves out redo.
-
-      COST OF THE RUN            SHADOW PAGES     UNDO LOG      REDO LOG            UNDO+REDO LOG
-                                 no-steal, force  steal, force  no-steal, no-force  steal, no-force
-      commits acknowledged       4                4             4                   4
-      transactions refused       0                0             0                   0
-      memory needed (pages)      2                1             2                   1
-      pages read                 0                0             0                   0
-      data pages written         6                6             3                   3
-      old pages logged (undo)    0                6             0                   6
-      new pages logged (redo)    0                0             6                   6
-      commits and aborts logged  0                4             4                   4
-      page tables written        4                0             0                   0
-      bytes written              24,668           25,049        12,974              13,327
-      syncs                      8                13            6                   6
-
-      RECOVERY                   SHADOW PAGES     UNDO LOG      REDO LOG            UNDO+REDO LOG
-                                 no-steal, force  steal, force  no-steal, no-force  steal, no-force
-      pages repaired             0                0             0                   0
-      writes to repair them      0                0             0                   0
-      records afterwards         9                9             5                   5
-      outcome                    safe             safe          partial             partial
-
-      """
-    expect run_command("compare - --without redo --summary", source)
-      == CommandResult { stdout: expected }
-  })
-}
-
-test "without either, a torn page is unreadable and a logged commit is lost" with scenarios {
-  with_tool(() => {
-    source = "begin\nput ann 100\ncommit\nbegin\nput ann 70\nkill during write 1\ncommit\n"
-    expected = """
-      Each policy has 2 pages of memory.
-      Recovery leaves out undo and redo.
-
-      SCRIPT                     SHADOW PAGES                UNDO LOG                   REDO LOG                UNDO+REDO LOG
-                                 no-steal, force             steal, force               no-steal, no-force      steal, no-force
-      1 begin
-      2 put ann 100                                          log T1 old page 0                                  log T1 old page 0
-      3 commit                   write page 0 (shadow)       sync log                   log T1 new page 0       log T1 new page 0
-                                 sync data                   write page 0 (force)       log T1 commit           log T1 commit
-                                 write page table            sync data                  sync log                sync log
-                                 sync table-b                log T1 commit              => T1 committed         => T1 committed
-                                 empty table-a               sync log
-                                 => T1 committed             => T1 committed
-      4 begin
-      5 put ann 70                                           log T2 old page 0                                  log T2 old page 0
-      6 kill during write 1
-      7 commit                   TORN write page 0 (shadow)  sync log                   TORN log T2 new page 0  TORN log T2 new page 0
-                                 => KILLED                   TORN write page 0 (force)  => KILLED               => KILLED
-                                                             => KILLED
-
-      COST OF THE RUN            SHADOW PAGES                UNDO LOG                   REDO LOG                UNDO+REDO LOG
-                                 no-steal, force             steal, force               no-steal, no-force      steal, no-force
-      commits acknowledged       1                           1                          1                       1
-      transactions refused       0                           0                          0                       0
-      memory needed (pages)      1                           1                          1                       1
-      pages read                 0                           0                          0                       0
-      data pages written         2                           2                          0                       0
-      old pages logged (undo)    0                           2                          0                       2
-      new pages logged (redo)    0                           0                          2                       2
-      commits and aborts logged  0                           1                          1                       1
-      page tables written        1                           0                          0                       0
-      bytes written              6,165                       6,269                      123                     217
-      syncs                      2                           4                          1                       1
-
-      RECOVERY                   SHADOW PAGES                UNDO LOG                   REDO LOG                UNDO+REDO LOG
-                                 no-steal, force             steal, force               no-steal, no-force      steal, no-force
-      steps                      use table-b (version 1)     scan 3 log records         scan 2 log records      scan 4 log records
-                                                             T1 committed: keep         ignore a torn record    ignore a torn record
-                                                             T2 unfinished: no undo     T1 committed: no redo   T1 committed: no redo
-                                                             empty log                  empty log               T2 unfinished: no undo
-                                                             sync log                   sync log                empty log
-                                                                                                                sync log
-      pages repaired             0                           0                          0                       0
-      writes to repair them      0                           0                          0                       0
-      records afterwards         1                           ?                          0                       0
-      outcome                    safe                        unreadable                 lost                    lost
-
-      RECORDS AFTERWARDS         SHADOW PAGES                UNDO LOG                   REDO LOG                UNDO+REDO LOG
-                                 no-steal, force             steal, force               no-steal, no-force      steal, no-force
-      ann                        "100"                       ?                          (absent)                (absent)
-
-      """
-    expect run_command("compare - --without both", source) == CommandResult { stdout: expected }
-  })
-}
-
-test "only compare can leave out a part, and only undo, redo or both" with scenarios {
-  with_store(redo_log, () => {
-    _ = run_command("run s -", "begin\nput a 1\ncommit\nkill")
-    command = each(
-      "compare - --without log",
-      "compare - --without none",
-      "compare - --without",
-      "sweep - --without undo",
-      "create t --steal no --force no --without redo",
-      "run s - --without redo",
-      "recover s --without redo",
-      "show s --without redo",
-    )
-
-    refused = run_command(command, "begin\nput a 1\ncommit\n")
-    expect refused.exit_code == 2 and refused.stdout == "" and refused.stderr.contains("without")
-    expect run_command("show s") == CommandResult { stdout: "a = 1\n" }
   })
 }
 
@@ -411,88 +207,6 @@ test "a wrong flush is a mistake, and an unknown statement's message lists flush
       2,
       "line 1: expected begin, put, get, delete, commit, abort, checkpoint, flush or kill",
     )
-  })
-}
-
-const committed_transfer =
-  "begin\nput ann 100\nput bob 100\nput cat 100\nput dan 100\nput eve 100\n"
-    + "commit\ncheckpoint\nbegin\nput ann 70\nput eve 130\ncommit\n"
-
-test "without redo, a flush of one page shows half of a transfer" with scenarios {
-  with_tool(() => {
-    source = committed_transfer + "flush page 0\nkill\n"
-    expected = """
-      Each policy has 2 pages of memory.
-      Recovery leaves out redo.
-
-      SCRIPT                     SHADOW PAGES             UNDO LOG              REDO LOG                   UNDO+REDO LOG
-                                 no-steal, force          steal, force          no-steal, no-force         steal, no-force
-      1 begin
-      2 put ann 100                                       log T1 old page 0                                log T1 old page 0
-      3 put bob 100
-      4 put cat 100
-      5 put dan 100
-      6 put eve 100                                       log T1 old page 1                                log T1 old page 1
-      7 commit                   write page 0 (shadow)    sync log              log T1 new page 0          log T1 new page 0
-                                 write page 1 (shadow)    write page 0 (force)  log T1 new page 1          log T1 new page 1
-                                 sync data                write page 1 (force)  log T1 commit              log T1 commit
-                                 write page table         sync data             sync log                   sync log
-                                 sync table-b             log T1 commit         => T1 committed            => T1 committed
-                                 empty table-a            sync log
-                                 => T1 committed          => T1 committed
-      8 checkpoint                                        empty log             write page 0 (checkpoint)  write page 0 (checkpoint)
-                                                          sync log              write page 1 (checkpoint)  write page 1 (checkpoint)
-                                                                                sync data                  sync data
-                                                                                empty log                  empty log
-                                                                                sync log                   sync log
-      9 begin
-      10 put ann 70                                       log T2 old page 0                                log T2 old page 0
-      11 put eve 130                                      log T2 old page 1                                log T2 old page 1
-      12 commit                  write page 0 (shadow)    sync log              log T2 new page 0          log T2 new page 0
-                                 write page 1 (shadow)    write page 0 (force)  log T2 new page 1          log T2 new page 1
-                                 sync data                write page 1 (force)  log T2 commit              log T2 commit
-                                 write page table         sync data             sync log                   sync log
-                                 sync table-a             log T2 commit         => T2 committed            => T2 committed
-                                 empty table-b            sync log
-                                 => T2 committed          => T2 committed
-      13 flush page 0                                                           write page 0 (flush)       write page 0 (flush)
-      14 kill                    => KILLED                => KILLED             => KILLED                  => KILLED
-
-      COST OF THE RUN            SHADOW PAGES             UNDO LOG              REDO LOG                   UNDO+REDO LOG
-                                 no-steal, force          steal, force          no-steal, no-force         steal, no-force
-      commits acknowledged       2                        2                     2                          2
-      transactions refused       0                        0                     0                          0
-      memory needed (pages)      2                        1                     2                          1
-      pages read                 0                        0                     0                          0
-      data pages written         4                        4                     3                          3
-      old pages logged (undo)    0                        4                     0                          4
-      new pages logged (redo)    0                        0                     4                          4
-      commits and aborts logged  0                        2                     2                          2
-      page tables written        2                        0                     0                          0
-      bytes written              16,430                   16,698                12,727                     12,979
-      syncs                      4                        7                     4                          4
-
-      RECOVERY                   SHADOW PAGES             UNDO LOG              REDO LOG                   UNDO+REDO LOG
-                                 no-steal, force          steal, force          no-steal, no-force         steal, no-force
-      steps                      use table-a (version 2)  scan 3 log records    scan 3 log records         scan 5 log records
-                                                          T2 committed: keep    T2 committed: no redo      T2 committed: no redo
-                                                          empty log             empty log                  empty log
-                                                          sync log              sync log                   sync log
-      pages repaired             0                        0                     0                          0
-      writes to repair them      0                        0                     0                          0
-      records afterwards         5                        5                     5                          5
-      outcome                    safe                     safe                  partial                    partial
-
-      RECORDS AFTERWARDS         SHADOW PAGES             UNDO LOG              REDO LOG                   UNDO+REDO LOG
-                                 no-steal, force          steal, force          no-steal, no-force         steal, no-force
-      ann                        "70"                     "70"                  "70"                       "70"
-      bob                        "100"                    "100"                 "100"                      "100"
-      cat                        "100"                    "100"                 "100"                      "100"
-      dan                        "100"                    "100"                 "100"                      "100"
-      eve                        "130"                    "130"                 "100"                      "100"
-
-      """
-    expect run_command("compare - --without redo", source) == CommandResult { stdout: expected }
   })
 }
 
