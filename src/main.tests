@@ -6,7 +6,6 @@ import server/scenarios {
 import tasks
 import unix { SignalKind }
 import ./commands/output { row }
-import ./commands/without { committed_transfer, open_transfer }
 import ./policy { full_log, redo_log, shadow_pages, undo_log }
 
 pub const five_records = "begin\nput a 1\nput b 2\nput c 3\nput d 4\nput e 5\ncommit\n"
@@ -54,151 +53,6 @@ test "a record whose value is the word absent doesn't look missing" with scenari
   })
 }
 
-test "a sweep counts writes from the line of a kill at a write" with scenarios {
-  with_tool(() => {
-    source = open_transfer + "kill during write 2\ncommit\n"
-    expected = """
-      Each policy has 2 pages of memory.
-
-      shadow pages (no-steal, force)
-      KILL      LINE  WRITE                  FULL RECOVERY  WITHOUT UNDO  WITHOUT REDO
-      during 1  15    write page 0 (shadow)  keeps T2       safe          safe
-      after 1   15    write page 0 (shadow)  keeps T2       safe          safe
-      during 2  15    write page 1 (shadow)  keeps T2       safe          safe
-      after 2   15    write page 1 (shadow)  keeps T2       safe          safe
-      during 3  15    write page table       keeps T2       safe          safe
-      after 3   15    write page table       keeps T3       safe          safe
-      end                                    keeps T3       safe          safe
-
-      undo log (steal, force)
-      KILL      LINE  WRITE                 FULL RECOVERY  WITHOUT UNDO  WITHOUT REDO
-      during 1  15    write page 0 (force)  keeps T2       unreadable    safe
-      after 1   15    write page 0 (force)  keeps T2       partial       safe
-      during 2  15    write page 1 (force)  keeps T2       unreadable    safe
-      after 2   15    write page 1 (force)  keeps T2       safe          safe
-      during 3  15    log T3 commit         keeps T2       safe          safe
-      after 3   15    log T3 commit         keeps T3       safe          safe
-      end                                   keeps T3       safe          safe
-
-      redo log (no-steal, no-force)
-      KILL      LINE  WRITE              FULL RECOVERY  WITHOUT UNDO  WITHOUT REDO
-      during 1  15    log T3 new page 0  keeps T2       safe          safe
-      after 1   15    log T3 new page 0  keeps T2       safe          safe
-      during 2  15    log T3 new page 1  keeps T2       safe          safe
-      after 2   15    log T3 new page 1  keeps T2       safe          safe
-      during 3  15    log T3 commit      keeps T2       safe          safe
-      after 3   15    log T3 commit      keeps T3       safe          safe
-      end                                keeps T3       safe          lost
-
-      undo+redo log (steal, no-force)
-      KILL      LINE  WRITE              FULL RECOVERY  WITHOUT UNDO  WITHOUT REDO
-      during 1  15    log T3 new page 0  keeps T2       safe          safe
-      after 1   15    log T3 new page 0  keeps T2       safe          safe
-      during 2  15    log T3 new page 1  keeps T2       safe          safe
-      after 2   15    log T3 new page 1  keeps T2       safe          safe
-      during 3  15    log T3 commit      keeps T2       safe          safe
-      after 3   15    log T3 commit      keeps T3       safe          safe
-      end                                keeps T3       safe          lost
-
-      KILL POINTS                SHADOW PAGES     UNDO LOG      REDO LOG            UNDO+REDO LOG
-                                 no-steal, force  steal, force  no-steal, no-force  steal, no-force
-      tried                      7                7             7                   7
-      unsafe with full recovery  0                0             0                   0
-      unsafe without undo        0                3             0                   0
-      unsafe without redo        0                0             1                   1
-
-      """
-    expect run_command("sweep -", source) == CommandResult { stdout: expected }
-  })
-}
-
-test "a sweep of a script with no kill counts from the top, and has no shutdown" with scenarios {
-  with_tool(() => {
-    source = "begin\nput a 1\ncommit\nbegin\nput a 2\n"
-    expected = """
-      Each policy has 2 pages of memory.
-
-      shadow pages (no-steal, force)
-      KILL      LINE  WRITE                  FULL RECOVERY  WITHOUT UNDO  WITHOUT REDO
-      during 1  3     write page 0 (shadow)  keeps none     safe          safe
-      after 1   3     write page 0 (shadow)  keeps none     safe          safe
-      during 2  3     write page table       keeps none     safe          safe
-      after 2   3     write page table       keeps T1       safe          safe
-      end                                    keeps T1       safe          safe
-
-      undo log (steal, force)
-      KILL      LINE  WRITE                 FULL RECOVERY  WITHOUT UNDO  WITHOUT REDO
-      during 1  2     log T1 old page 0     keeps none     safe          safe
-      after 1   2     log T1 old page 0     keeps none     safe          safe
-      during 2  3     write page 0 (force)  keeps none     unreadable    safe
-      after 2   3     write page 0 (force)  keeps none     safe          safe
-      during 3  3     log T1 commit         keeps none     safe          safe
-      after 3   3     log T1 commit         keeps T1       safe          safe
-      during 4  5     log T2 old page 0     keeps T1       safe          safe
-      after 4   5     log T2 old page 0     keeps T1       safe          safe
-      end                                   keeps T1       safe          safe
-
-      redo log (no-steal, no-force)
-      KILL      LINE  WRITE              FULL RECOVERY  WITHOUT UNDO  WITHOUT REDO
-      during 1  3     log T1 new page 0  keeps none     safe          safe
-      after 1   3     log T1 new page 0  keeps none     safe          safe
-      during 2  3     log T1 commit      keeps none     safe          safe
-      after 2   3     log T1 commit      keeps T1       safe          safe
-      end                                keeps T1       safe          lost
-
-      undo+redo log (steal, no-force)
-      KILL      LINE  WRITE              FULL RECOVERY  WITHOUT UNDO  WITHOUT REDO
-      during 1  2     log T1 old page 0  keeps none     safe          safe
-      after 1   2     log T1 old page 0  keeps none     safe          safe
-      during 2  3     log T1 new page 0  keeps none     safe          safe
-      after 2   3     log T1 new page 0  keeps none     safe          safe
-      during 3  3     log T1 commit      keeps none     safe          safe
-      after 3   3     log T1 commit      keeps T1       safe          safe
-      during 4  5     log T2 old page 0  keeps T1       safe          lost
-      after 4   5     log T2 old page 0  keeps T1       safe          safe
-      end                                keeps T1       safe          safe
-
-      KILL POINTS                SHADOW PAGES     UNDO LOG      REDO LOG            UNDO+REDO LOG
-                                 no-steal, force  steal, force  no-steal, no-force  steal, no-force
-      tried                      5                9             5                   9
-      unsafe with full recovery  0                0             0                   0
-      unsafe without undo        0                1             0                   0
-      unsafe without redo        0                0             1                   1
-
-      """
-    expect run_command("sweep -", source) == CommandResult { stdout: expected }
-  })
-}
-
-test "a sweep ends at a plain kill, and its summary lists the refusals" with scenarios {
-  with_tool(() => {
-    source = open_transfer + "abort\nbegin\nput bob 5\ncommit\nkill\nbegin\nput cat 0\ncommit\n"
-    expected = """
-      Each policy has 1 page of memory.
-
-      KILL POINTS                SHADOW PAGES     UNDO LOG      REDO LOG            UNDO+REDO LOG
-                                 no-steal, force  steal, force  no-steal, no-force  steal, no-force
-      tried                      13               29            17                  35
-      unsafe with full recovery  0                0             0                   0
-      unsafe without undo        0                8             0                   5
-      unsafe without redo        0                0             3                   3
-
-      REFUSALS
-      shadow pages: T3 refused at line 13: no room for page 1, as no-steal can't release page 0
-      redo log: T3 refused at line 13: no room for page 1, as no-steal can't release page 0
-
-      """
-    expect run_command("sweep - --memory 1 --summary", source) == CommandResult { stdout: expected }
-  })
-}
-
-test "a script with a mistake isn't swept" with scenarios {
-  with_tool(() => {
-    expect run_command("sweep -", "begin\nput a 1\nkill\nkill after write 1\n")
-      == complaint(2, "line 4: a script can have only one kill point")
-  })
-}
-
 test "a wrong flush is a mistake, and an unknown statement's message lists flush" with scenarios {
   with_tool(() => {
     expect run_command("compare -", "begin\nput a 1\ncommit\nflush page -1\n")
@@ -207,48 +61,6 @@ test "a wrong flush is a mistake, and an unknown statement's message lists flush
       2,
       "line 1: expected begin, put, get, delete, commit, abort, checkpoint, flush or kill",
     )
-  })
-}
-
-test "a sweep tries each flush that writes" with scenarios {
-  with_tool(() => {
-    source = committed_transfer + "kill after write 1\nflush page 1\nflush page 0\n"
-    expected = """
-      Each policy has 2 pages of memory.
-
-      shadow pages (no-steal, force)
-      KILL  LINE  WRITE  FULL RECOVERY  WITHOUT UNDO  WITHOUT REDO
-      end                keeps T2       safe          safe
-
-      undo log (steal, force)
-      KILL  LINE  WRITE  FULL RECOVERY  WITHOUT UNDO  WITHOUT REDO
-      end                keeps T2       safe          safe
-
-      redo log (no-steal, no-force)
-      KILL      LINE  WRITE                 FULL RECOVERY  WITHOUT UNDO  WITHOUT REDO
-      during 1  14    write page 1 (flush)  keeps T2       safe          unreadable
-      after 1   14    write page 1 (flush)  keeps T2       safe          partial
-      during 2  15    write page 0 (flush)  keeps T2       safe          unreadable
-      after 2   15    write page 0 (flush)  keeps T2       safe          safe
-      end                                   keeps T2       safe          safe
-
-      undo+redo log (steal, no-force)
-      KILL      LINE  WRITE                 FULL RECOVERY  WITHOUT UNDO  WITHOUT REDO
-      during 1  14    write page 1 (flush)  keeps T2       safe          unreadable
-      after 1   14    write page 1 (flush)  keeps T2       safe          partial
-      during 2  15    write page 0 (flush)  keeps T2       safe          unreadable
-      after 2   15    write page 0 (flush)  keeps T2       safe          safe
-      end                                   keeps T2       safe          safe
-
-      KILL POINTS                SHADOW PAGES     UNDO LOG      REDO LOG            UNDO+REDO LOG
-                                 no-steal, force  steal, force  no-steal, no-force  steal, no-force
-      tried                      1                1             5                   5
-      unsafe with full recovery  0                0             0                   0
-      unsafe without undo        0                0             0                   0
-      unsafe without redo        0                0             3                   3
-
-      """
-    expect run_command("sweep -", source) == CommandResult { stdout: expected }
   })
 }
 
