@@ -1,5 +1,5 @@
-// Reads what `compare` and `sweep` print. A test checks a whole output against its file in
-// expected/, and then names the rows that it's about.
+// Reads long outputs. A test checks all of one against its file in expected/, and then names the
+// lines that it's about.
 import server/scenarios { CommandResult, run_command }
 
 const expected_files = embed "expected/"

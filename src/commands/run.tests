@@ -4,6 +4,7 @@ import server/scenarios {
 }
 import ../main { five_records, with_store }
 import ../policy { all_policies, full_log, redo_log, shadow_pages, undo_log }
+import ./output { checked_output }
 
 with scenarios
 
@@ -30,6 +31,16 @@ test "a transaction that doesn't fit is refused, with the pages that were held" 
     }
 
     expect run_command("show s") == CommandResult {}
+  })
+}
+
+test "a put of the same value is a change, and a delete of a missing record isn't" {
+  with_store(undo_log, () => {
+    source = "begin\nput a 1\ncommit\nbegin\nput a 1\ncommit\nbegin\ndelete z\ncommit\n"
+      + "begin\nput b 1\nput c 1\nput d 1\nput e 1\n"
+    traced = checked_output("run s - --trace --memory 1", source, "trace_changes.out")
+    expect traced.contains("5: put a 1\n  log T2 old page 0\n")
+    expect traced.contains("8: delete z\n9: commit\nT3 committed\n")
   })
 }
 
@@ -75,6 +86,33 @@ test "a killed run is traced, and then recovered" {
   })
 }
 
+test "after a refusal, a commit that's killed once its page table is written survives" {
+  with_store(shadow_pages, () => {
+    write_file(
+      "lesson.txt",
+      "begin\nput a 1\nput b 1\nput c 1\nput d 1\ncommit\n"
+        + "# The get needs page 0, but page 1 is held.\nbegin\nput e 1\nget a\nput f 1\ncommit\n"
+        + "get e\nbegin\nput a two  words\ndelete b\nkill after write 2\ncommit\n",
+    )
+
+    expect run_command("run s lesson.txt --memory 1") == CommandResult {
+      exit_code: 1,
+      stdout: "T1 committed\n"
+        + "T2 refused at line 10: no room for page 0, as no-steal can't release page 1\n"
+        + "e is absent\nkilled at line 18\n",
+    }
+
+    recovered = """
+      recovery: shadow pages (no-steal, force)
+        use table-a (version 2)
+        empty table-b
+
+      """
+    expect run_command("recover s") == CommandResult { stdout: recovered }
+    expect run_command("show s") == CommandResult { stdout: "a = two  words\nc = 1\nd = 1\n" }
+  })
+}
+
 test "the switches decide what a killed run leaves in the data file" {
   policy = each(all_policies)
   with_store(policy, () => {
@@ -117,47 +155,13 @@ test "a flush is traced, and redo writes its page again" {
     source = "begin\nput a 1\nput b 1\nput c 1\nput d 1\nput e 1\ncommit\nflush page 1\n"
       + "flush page 1\nflush page 7\nbegin\nput f 1\nput g 1\nput h 1\nflush page 0\n"
       + "put i 1\ncommit\nkill\n"
-    traced = """
-      recovery: undo+redo log (steal, no-force)
-        nothing to do
-      1: begin
-      2: put a 1
-        log T1 old page 0
-      3: put b 1
-      4: put c 1
-      5: put d 1
-      6: put e 1
-        log T1 old page 1
-      7: commit
-        log T1 new page 0
-        log T1 new page 1
-        log T1 commit
-        sync log
-      T1 committed
-      8: flush page 1
-        write page 1 (flush)
-      9: flush page 1
-      10: flush page 7
-      11: begin
-      12: put f 1
-        log T2 old page 1
-      13: put g 1
-      14: put h 1
-      15: flush page 0
-        write page 0 (flush)
-      16: put i 1
-        log T2 old page 2
-      17: commit
-        log T2 new page 1
-        log T2 new page 2
-        log T2 commit
-        sync log
-      T2 committed
-      18: kill
-      killed at line 18
+    traced = checked_output("run s - --trace", source, "trace_flushes.out")
 
-      """
-    expect run_command("run s - --trace", source) == CommandResult { stdout: traced }
+    // The second flush finds its page unchanged, and the third finds none.
+    expect traced.contains(
+      "8: flush page 1\n  write page 1 (flush)\n9: flush page 1\n10: flush page 7\n11: begin\n"
+    )
+
     recovered = """
       recovery: undo+redo log (steal, no-force)
         scan 10 log records

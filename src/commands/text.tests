@@ -49,6 +49,17 @@ test "keys that differ past the cut are listed in full, before the refusals" {
   })
 }
 
+test "records that differ only in what can't be seen are listed in full, with nothing escaped" {
+  with_tool(() => {
+    source = "begin\nput caf\u{e9} 1\nput cafe\u{301} 2\nput n a\tb\ncommit\ncheckpoint\n"
+      + "begin\nput n a\u{1}b\nflush page 0\nkill\n"
+    output = checked_output("compare - --without undo", source, "text_unseen.out")
+    listed = section(output, "IN FULL").lines()
+    expect listed.has("undo log: caf\u{e9} = 1") and listed.has("undo log: cafe\u{301} = 2")
+    expect listed.has("shadow pages: n = a\tb") and listed.has("undo log: n = a\u{1}b")
+  })
+}
+
 test "a summary lists nothing in full" {
   with_tool(() => {
     source = "begin\nput customer/2027/january/account/1 1\ncommit\n"
