@@ -1,12 +1,7 @@
 #!/bin/sh
 # Compares the policies on transactions of 20,000 records and on a value of 5 MB.
 set -e
-
-# Checks the four policies' numbers in the row that has the label.
-expect_row() {
-  found=$(sed -n "s/^$1  *//p" out | tr -s ' ')
-  [ "$found" = "$2" ] || { echo "$1: expected $2, but got $found"; exit 1; }
-}
+. "$(dirname "$0")/rows.sh"
 
 awk 'BEGIN { print "begin"; for (i = 0; i < 20000; i++) print "put key" i, i; print "commit\nkill" }' > many
 "$PROGRAM" compare many --memory 1000 --summary > out
