@@ -1,47 +1,14 @@
 // Lays out the four policies' trials side by side.
 import unicode
 import ./event { Event }
-import ./policy { Policy }
+import ./layout { Section, Table }
 import ./recovery { Omission }
 import ./report
-import ./session { Refusal, Step }
+import ./session { Step }
 import ./trial { Measure, Trial }
 
 // A student's own text is cut to this width, so that one long value doesn't push the columns apart.
 const text_width = 24
-
-type Table { trials: [Trial], rows: List<List<Text>> = [] }
-
-// Adds as many rows as the fullest column has cells.
-fn Table.add(edit self, label: Str, cells: fn(Trial) -> List<Text>) {
-  columns = @trials.map(cells)
-  height = columns.map(column => column.size).max() else 0
-  for depth in 0..max(height, 1) {
-    var row: List<Text> = [if depth == 0 { label } else { "" }]
-    for column in columns { row.push(column.get(depth) else "") }
-    @rows.push(row)
-  }
-}
-
-fn Table.add_count(edit self, label: Str, count: fn(Trial) -> Int) {
-  @add(label, trial => [count(trial).with_commas()])
-}
-
-fn Table.add_heading(edit self, title: Str) {
-  if not @rows.is_empty() { @rows.push([]) }
-  @rows.append(heading(title, @trials.map(trial => trial.policy)))
-}
-
-// The two rows that name a column for each policy.
-pub fn heading(title: Str, policies: [Policy]) -> List<List<Text>> {
-  var names: List<Text> = [title], switches: List<Text> = [""]
-  for policy in policies {
-    names.push(policy.protection().title.upper_ascii())
-    switches.push(policy.switches())
-  }
-
-  [names, switches]
-}
 
 // A table replaces some characters and drops others, so it's what it would show that's cut.
 fn shorten(text: Str) -> Text {
@@ -69,38 +36,42 @@ fn step_cells(step: Step) -> List<Text> {
   describe_all(step.events) + outcome
 }
 
-fn Table.add_script(edit self) {
+fn add_script(edit table: Table<Trial>) {
   // A kill at a write can come on a different line under each policy.
-  longest = @trials.max_by(trial => trial.steps.size) else return
-  @add_heading("SCRIPT")
+  longest = table.results.max_by(trial => trial.steps.size) else return
+  table.add_heading("SCRIPT")
   for index, step in longest.steps {
     label = if step.line is some(line) { "{line.number} {shorten(line.text)}" } else { "end" }
-    @add(label, trial => if trial.steps.get(index) is some(own) { step_cells(own) } else { [] })
+    table.add(label, trial => if trial.steps.get(index) is some(own) {
+      step_cells(own)
+    } else {
+      []
+    })
   }
 }
 
-fn Table.add_costs(edit self) {
-  @add_heading("COST OF THE RUN")
-  @add_count("commits acknowledged", trial => {
+fn add_costs(edit table: Table<Trial>) {
+  table.add_heading("COST OF THE RUN")
+  table.add_count("commits acknowledged", trial => {
     trial.steps.count(step => step.outcome is :committed(_))
   })
 
-  @add_count("transactions refused", trial => trial.refusals.size)
-  @add_count("memory needed (pages)", trial => trial.pages_needed)
-  for measure in Measure.all { @add_count(measure.label, trial => trial.cost(measure)) }
+  table.add_count("transactions refused", trial => trial.refusals.size)
+  table.add_count("memory needed (pages)", trial => trial.pages_needed)
+  for measure in Measure.all { table.add_count(measure.label, trial => trial.cost(measure)) }
 }
 
-fn Table.add_recovery(edit self, is_summary: Bool) {
-  @add_heading("RECOVERY")
+fn add_recovery(edit table: Table<Trial>, is_summary: Bool) {
+  table.add_heading("RECOVERY")
   if not is_summary {
-    @add("steps", trial => {
+    table.add("steps", trial => {
       if trial.recovery_steps.is_empty() { ["none"] } else { describe_all(trial.recovery_steps) }
     })
   }
 
-  @add_count("pages repaired", trial => Set.of(trial.repairs()).size)
-  @add_count("writes to repair them", trial => trial.repairs().size)
-  @add("records afterwards", trial => [trial.records?.size.with_commas() else "?"])
+  table.add_count("pages repaired", trial => Set.of(trial.repairs()).size)
+  table.add_count("writes to repair them", trial => trial.repairs().size)
+  table.add("records afterwards", trial => [trial.records?.size.with_commas() else "?"])
 }
 
 // The keys that any policy was left with, in order.
@@ -108,10 +79,10 @@ fn surviving_keys(trials: [Trial]) -> List<Text> {
   Set.of(trials.flat_map(trial => trial.records?.keys() else [])).keys().sorted()
 }
 
-fn Table.add_records(edit self, keys: [Text]) {
+fn add_records(edit table: Table<Trial>, keys: [Text]) {
   if keys.is_empty() { return }
-  @add_heading("RECORDS AFTERWARDS")
-  for key in keys { @add(shorten(key), trial => [record_cell(trial, key)]) }
+  table.add_heading("RECORDS AFTERWARDS")
+  for key in keys { table.add(shorten(key), trial => [record_cell(trial, key)]) }
 }
 
 fn record_cell(trial: Trial, key: Str) -> Text {
@@ -146,49 +117,33 @@ fn has_lookalike_values(trials: [Trial], key: Str) -> Bool {
 // Lists the records that the table can't tell apart. This is empty if there are none.
 fn in_full(trials: [Trial], keys: [Text]) -> Text {
   labels = keys.map(key => appearance(shorten(key)))
-  var uses = Map<Text, Int>(), text = ""
+  var uses = Map<Text, Int>(), section = Section("IN FULL")
   for label in labels { uses.increment(label) }
   for index, key in keys {
     if uses[labels[index]] == 1 and not has_lookalike_values(trials, key) { continue }
     for trial in trials {
       value = trial.records?.get(key) else continue
-      text.add("{trial.policy.protection().title}: {report.record(key, value)}")
+      section.add(trial.policy, report.record(key, value))
     }
   }
 
-  if text.is_empty() { "" } else { "\nIN FULL\n{text}" }
+  section.render()
 }
 
 // A summary leaves out each line's writes, the steps of recovery and the records.
 pub fn render(trials: [Trial], memory: Int, without: Omission?, is_summary: Bool) -> Text {
-  var table = Table { trials }
-  if not is_summary { table.add_script() }
-  table.add_costs()
-  table.add_recovery(is_summary)
+  var table = layout.table_of(trials, trial => trial.policy)
+  if not is_summary { add_script(edit table) }
+  add_costs(edit table)
+  add_recovery(edit table, is_summary)
   if without is not none { table.add("outcome", trial => [trial.outcome().word()]) }
   keys = if is_summary { [] } else { surviving_keys(trials) }
-  table.add_records(keys)
+  add_records(edit table, keys)
 
-  var text = memory_line(memory)
+  var text = layout.memory_line(memory)
   if without is some(omission) { text.add("Recovery leaves out {omission.description}.\n") }
   text.add("\n")
-  text.add(unicode.format_table(table.rows, []))
+  text.add(table.render())
   text.add(in_full(trials, keys))
-  text + refusals(trials.map(trial => (trial.policy, trial.refusals)))
-}
-
-pub fn memory_line(memory: Int) -> Text {
-  "Each policy has {memory.with_noun("page", "pages")} of memory.\n"
-}
-
-// This is empty if nothing was refused.
-pub fn refusals(by_policy: [(Policy, List<Refusal>)]) -> Text {
-  var text = ""
-  for (policy, refused) in by_policy {
-    for refusal in refused {
-      text.add("{policy.protection().title}: {refusal.explain()}\n")
-    }
-  }
-
-  if text.is_empty() { "" } else { "\nREFUSALS\n{text}" }
+  text + layout.refusals(trials.map(trial => (trial.policy, trial.refusals)))
 }

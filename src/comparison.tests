@@ -2,7 +2,7 @@ import sim
 import system { FakeDisk }
 import unix { FakeProcess }
 import ./fresh { try_script }
-import ./policy { all_policies, shadow_pages }
+import ./policy { Policy, all_policies, shadow_pages }
 import ./script { Line }
 import ./session { Outcome }
 import ./workload { Memory, Workload, insert_kill, lines_of, real_kills }
@@ -26,8 +26,8 @@ fn trial_leaving(take records: Map<Text, Text>?, policy: Policy = shadow_pages) 
 
 test "a record's cell is in quotes just if the record is there" (value: Text) {
   trials = [trial_leaving(Map.of_pairs([("ann", value)])), trial_leaving(Map())]
-  var table = Table { trials }
-  table.add_records(surviving_keys(trials))
+  var table = layout.table_of(trials, trial => trial.policy)
+  add_records(edit table, surviving_keys(trials))
   expect table.rows.last() is some([_, kept, lost]) and is_quoted(kept) and not is_quoted(lost)
 }
 

@@ -1,7 +1,7 @@
 // Lays out the four policies' sweeps: a table for each, and then their totals side by side.
 import unicode
-import ./comparison
 import ./history { Outcome }
+import ./layout
 import ./policy { undo_log }
 import ./report
 import ./sweep { Row, Sweep }
@@ -36,31 +36,28 @@ fn kill_points(sweep: Sweep) -> Text {
   "{report.heading(sweep.policy)}\n{unicode.format_table(rows, [])}\n"
 }
 
-fn total(label: Str, sweeps: [Sweep], is_counted: fn(Row) -> Bool) -> List<Text> {
-  var row: List<Text> = [label]
-  for sweep in sweeps { row.push(sweep.rows.count(is_counted).with_commas()) }
-  row
+fn totals(sweeps: [Sweep]) -> Text {
+  var table = layout.table_of(sweeps, sweep => sweep.policy)
+  table.add_heading("KILL POINTS")
+  table.add_count("tried", sweep => sweep.rows.size)
+  table.add_count("unsafe with full recovery", sweep => count_unsafe(sweep, row => row.full))
+  table.add_count("unsafe without undo", sweep => count_unsafe(sweep, row => row.without_undo))
+  table.add_count("unsafe without redo", sweep => count_unsafe(sweep, row => row.without_redo))
+  table.render()
 }
 
-fn totals(sweeps: [Sweep]) -> Text {
-  rows = comparison.heading("KILL POINTS", sweeps.map(sweep => sweep.policy)) + [
-    total("tried", sweeps, _ => true),
-    total("unsafe with full recovery", sweeps, row => row.full is not :safe(_)),
-    total("unsafe without undo", sweeps, row => row.without_undo is not :safe(_)),
-    total("unsafe without redo", sweeps, row => row.without_redo is not :safe(_)),
-  ]
-
-  unicode.format_table(rows, [])
+fn count_unsafe(sweep: Sweep, outcome_of: fn(Row) -> Outcome) -> Int {
+  sweep.rows.count(row => outcome_of(row) is not :safe(_))
 }
 
 // A summary leaves out each policy's table.
 pub fn render(sweeps: [Sweep], memory: Int, is_summary: Bool) -> Text {
-  var text = comparison.memory_line(memory) + "\n"
+  var text = layout.memory_line(memory) + "\n"
   if not is_summary {
     for sweep in sweeps { text.add(kill_points(sweep)) }
   }
 
-  text + totals(sweeps) + comparison.refusals(sweeps.map(sweep => (sweep.policy, sweep.refusals)))
+  text + totals(sweeps) + layout.refusals(sweeps.map(sweep => (sweep.policy, sweep.refusals)))
 }
 
 test "a full recovery that isn't safe shows its outcome, and is counted" {
