@@ -1,23 +1,11 @@
 // Lays out the four policies' trials side by side.
-import unicode
 import ./event { Event }
+import ./excerpt { quote, shorten }
 import ./layout { Section, Table }
 import ./recovery { Omission }
 import ./report
 import ./session { Step }
 import ./trial { Measure, Trial }
-
-// A student's own text is cut to this width, so that one long value doesn't push the columns apart.
-const text_width = 24
-
-// A table replaces some characters and drops others, so it's what it would show that's cut.
-fn shorten(text: Str) -> Text {
-  shown = unicode.format_table([[text]], [])
-  unicode.truncate(shown.trim_suffix("\n"), text_width)
-}
-
-// The quotes tell a value such as "absent" from the table's own words.
-fn quote(value: Str) -> Text { "\"{shorten(value)}\"" }
 
 fn describe_all(events: [Event]) -> List<Text> { events.map(happened => happened.describe()) }
 
@@ -90,37 +78,24 @@ fn record_cell(trial: Trial, key: Str) -> Text {
   records.get(key).map(value => quote(value)) else "(absent)"
 }
 
-// What a reader can see of a cell. That's not an invisible character, which kind of space or accent
-// it has, or a space at its end.
-fn appearance(cell: Str) -> Text {
-  var seen = ""
-  for char in cell.chars {
-    if char.is_space() {
-      seen.add(" ".repeat(unicode.char_width(char)))
-    } else if not unicode.is_default_ignorable(char) {
-      seen.push_char(char)
-    }
-  }
-
-  unicode.nfc(seen.trim_end())
-}
-
-fn has_lookalike_values(trials: [Trial], key: Str) -> Bool {
+fn different_values(trials: [Trial], key: Str) -> List<Str> {
   var values = List<Str>()
   for trial in trials {
     if trial.records?.get(key) is some(value) { values.push_unique(value) }
   }
 
-  values.size > 1 and Set.of(values.map(value => appearance(quote(value)))).size < values.size
+  values
 }
 
-// Lists the records that the table can't tell apart. This is empty if there are none.
+// Lists the records that the table can't tell apart, as `show` would print them.
 fn in_full(trials: [Trial], keys: [Text]) -> Text {
-  labels = keys.map(key => appearance(shorten(key)))
-  var uses = Map<Text, Int>(), section = Section("IN FULL")
-  for label in labels { uses.increment(label) }
+  is_lookalike = excerpt.lookalike_keys(keys)
+  var section = Section("IN FULL")
   for index, key in keys {
-    if uses[labels[index]] == 1 and not has_lookalike_values(trials, key) { continue }
+    if not (is_lookalike[index] or excerpt.has_lookalike_values(different_values(trials, key))) {
+      continue
+    }
+
     for trial in trials {
       value = trial.records?.get(key) else continue
       section.add(trial.policy, report.record(key, value))
