@@ -14,19 +14,19 @@ pub fn recovery(policy: Policy, steps: [Event]) -> Text {
 
 pub fn record(key: Str, value: Str) -> Text { "{key} = {value}\n" }
 
-// What the step has to tell the user, if anything.
-fn answer(step: Step) -> Text? {
+// The line that the step has to tell the user. It's empty if there's nothing to tell.
+fn message(step: Step) -> Text {
   match step.outcome {
-    :done | :skipped => none
-    :found(key, some(value)) => "{key} = {value}"
-    :found(key, none) => "{key} is absent"
-    :committed(transaction) => "T{transaction} committed"
-    :aborted(transaction) => "T{transaction} aborted"
-    :refused(refusal) => refusal.explain()
+    :done | :skipped => ""
+    :found(key, some(value)) => record(key, value)
+    :found(key, none) => "{key} is absent\n"
+    :committed(transaction) => "T{transaction} committed\n"
+    :aborted(transaction) => "T{transaction} aborted\n"
+    :refused(refusal) => "{refusal.explain()}\n"
     :killed => if step.line is some(line) {
-      "killed at line {line.number}"
+      "killed at line {line.number}\n"
     } else {
-      "killed at the end"
+      "killed at the end\n"
     }
   }
 }
@@ -39,6 +39,5 @@ pub fn step(done: Step, is_traced: Bool) -> Text {
     text.add(indented(done.events))
   }
 
-  if answer(done) is some(said) { text.add("{said}\n") }
-  text
+  text + message(done)
 }
