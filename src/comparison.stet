@@ -10,7 +10,7 @@ import ./trial { Measure, Trial }
 fn describe_all(events: [Event]) -> List<Text> { events.map(happened => happened.describe()) }
 
 fn step_cells(step: Step) -> List<Text> {
-  outcome: List<Text> = match step.outcome {
+  answer: List<Text> = match step.answer {
     :done => []
     :found(_, some(value)) => ["=> {quote(value)}"]
     :found(_, none) => ["=> absent"]
@@ -21,7 +21,7 @@ fn step_cells(step: Step) -> List<Text> {
     :killed => ["=> KILLED"]
   }
 
-  describe_all(step.events) + outcome
+  describe_all(step.events) + answer
 }
 
 fn add_script(edit table: Table<Trial>) {
@@ -41,11 +41,11 @@ fn add_script(edit table: Table<Trial>) {
 fn add_costs(edit table: Table<Trial>) {
   table.add_heading("COST OF THE RUN")
   table.add_count("commits acknowledged", trial => {
-    trial.steps.count(step => step.outcome is :committed(_))
+    trial.steps.count(step => step.answer is :committed(_))
   })
 
   table.add_count("transactions refused", trial => trial.refusals.size)
-  table.add_count("memory needed (pages)", trial => trial.pages_needed)
+  table.add_count("memory needed (pages)", trial => trial.memory_needed)
   for measure in Measure.all { table.add_count(measure.label, trial => trial.cost(measure)) }
 }
 

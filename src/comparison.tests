@@ -4,7 +4,7 @@ import unix { FakeProcess }
 import ./fresh { try_script }
 import ./policy { Policy, all_policies, shadow_pages }
 import ./script { Line }
-import ./session { Outcome }
+import ./session { Answer }
 import ./workload { Memory, Workload, insert_kill, lines_of, real_kills }
 
 with Fs, Disk, FileInfo, FileControl = FakeDisk.new(), Process = FakeProcess.new()
@@ -14,14 +14,14 @@ fn is_quoted(cell: Str) -> Bool {
   cell.size >= 2 and cell.starts_with(`"`) and cell.ends_with(`"`)
 }
 
-test "a line's cell is in quotes just if it's a value" (events: List<Event>, outcome: Outcome) {
-  step = Step { line: none, events, outcome }
+test "a line's cell is in quotes just if it's a value" (events: List<Event>, answer: Answer) {
+  step = Step { line: none, events, answer }
   expect step_cells(step).count(cell => is_quoted(cell.trim_prefix("=> ")))
-    == if outcome is :found(_, some(_)) { 1 } else { 0 }
+    == if answer is :found(_, some(_)) { 1 } else { 0 }
 }
 
 fn trial_leaving(take records: Map<Text, Text>?, policy: Policy = shadow_pages) -> Trial {
-  Trial { policy, steps: [], refusals: [], pages_needed: 0, recovery_steps: [], records }
+  Trial { policy, steps: [], refusals: [], memory_needed: 0, recovery_steps: [], records }
 }
 
 test "a record's cell is in quotes just if the record is there" (value: Text) {
@@ -71,7 +71,7 @@ test "a key, a value, an answer and a line show all that fits in 24 columns, and
   text = symbols.map(symbol => symbol.raw).join("")
   line = Line { number: 7, text, statement: :get(text) }
   var trial = trial_leaving(Map.of_pairs([(text, text)]))
-  trial.steps = [Step { line, events: [], outcome: :found(text, text) }]
+  trial.steps = [Step { line, events: [], answer: :found(text, text) }]
 
   rows = printed_rows(trial)
   cut = plain_cut(symbols)

@@ -69,8 +69,8 @@ fn run_workload(has_flushes: Bool, kill: Kill? = none) -> Progress {
     var opened = Store.open("store", 2)
     if kill is some(point) { opened.arm(point) }
     _ = session.run(opened, parsed, step => {
-      if step.outcome is :committed(_) { progress.acknowledged += 1 }
-      if step.outcome is not :killed { done += 1 }
+      if step.answer is :committed(_) { progress.acknowledged += 1 }
+      if step.answer is not :killed { done += 1 }
     })
   } catch _ {}  // Whatever the failure, the rules have to hold.
 
@@ -201,8 +201,8 @@ fn run_into(fault: Fault, count: Size, edit model: Model, source: Script, memory
     _ = session.run(opened, source, step => {
       model.follow(step)
       lines_done = lines_done.map(done => done + 1)
-      if step.outcome is :killed { has_struck = true }
-      if step.outcome is :refused(refusal) { expect refusal.held.size == memory }
+      if step.answer is :killed { has_struck = true }
+      if step.answer is :refused(refusal) { expect refusal.held.size == memory }
     })
   } catch failure {
     // A kill that a script's own line didn't set can strike in the shutdown.

@@ -14,7 +14,7 @@ pub data Kill { write: WriteCount, tears: Bool }
 pub fn torn_part(bytes: [u8]) -> [u8] { bytes[..bytes.size / 2] }
 
 // All that it takes to make a change again, in a copy of the files.
-pub type Change =
+pub type FileChange =
   | write(file: StoreFile, at: Size, bytes: List<u8>, write: Write)
   | empty(file: StoreFile)
 
@@ -35,7 +35,7 @@ pub type Drive {
   flag: io.File,
   handles: Map<StoreFile, Handle> = Map(),
   events: List<Event> = [],
-  changes: List<Change>? = none,  // These are only kept if they were asked for.
+  changes: List<FileChange>? = none,  // These are only kept if they were asked for.
   kill: Kill? = none,
 }
   // Only `empty` takes anything away.
@@ -217,6 +217,6 @@ pub fn Drive.take_events(edit self) -> List<Event> { replace(edit @events, []) }
 // From now on, each change that's made in full is kept for `take_changes`.
 pub fn Drive.keep_changes(edit self) { @changes = [] }
 
-pub fn Drive.take_changes(edit self) -> List<Change> {
+pub fn Drive.take_changes(edit self) -> List<FileChange> {
   if edit @changes is some(changes) { replace(edit changes, []) } else { [] }
 }

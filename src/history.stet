@@ -4,6 +4,7 @@ import ./session { Step }
 
 pub type Records = Map<Text, Text>
 
+// What a recovery came to.
 pub type Outcome =
   | unreadable
   | safe(keeps: Int?)  // The records are as that transaction left them, or as they were at first.
@@ -20,14 +21,14 @@ pub fn Outcome.word(self) -> Str {
 }
 
 // A deletion has no value.
-data Change { key: Text, value: Text? }
+data RecordChange { key: Text, value: Text? }
 
 // `end` is how many changes had been made by then.
 data Commit { transaction: Int, end: Size }
 
 // This keeps changes, since the records after each commit would take far more memory.
 pub type History {
-  changes: List<Change> = [],  // The acknowledged ones, and then the open transaction's.
+  changes: List<RecordChange> = [],  // The acknowledged ones, and then the open transaction's.
   commits: List<Commit> = [],
   begun: Int = 0,
 }
@@ -39,11 +40,11 @@ pub fn History.new() -> History { History {} }
 fn History.acknowledged_end(self) -> Size { @commits.last()?.end else 0 }
 
 pub fn History.follow(edit self, step: Step) {
-  match step.outcome {
+  match step.answer {
     :done => match step.line?.statement {
       some(:begin) => @begun += 1
-      some(:put(key, value)) => @changes.push(Change { key, value })
-      some(:delete(key)) => @changes.push(Change { key, value: none })
+      some(:put(key, value)) => @changes.push(RecordChange { key, value })
+      some(:delete(key)) => @changes.push(RecordChange { key, value: none })
       else => {}
     }
     :committed(transaction) => @commits.push(Commit { transaction, end: @changes.size })
@@ -76,7 +77,7 @@ pub fn History.judge(self, found: Records?, killed_in: Line?) -> Outcome {
 }
 
 // The key's value after the first `count` changes.
-spec fn value_after(changes: [Change], count: Int, key: Text) -> Text? {
+spec fn value_after(changes: [RecordChange], count: Int, key: Text) -> Text? {
   if count <= 0 or count > changes.size {
     none
   } else if changes[count - 1].key == key {
@@ -87,11 +88,11 @@ spec fn value_after(changes: [Change], count: Int, key: Text) -> Text? {
 }
 
 // Whether the first `count` changes leave just those records.
-spec fn leave(changes: [Change], count: Int, records: Records) -> Bool {
+spec fn leave(changes: [RecordChange], count: Int, records: Records) -> Bool {
   every key: Text { records.get(key) == value_after(changes, count, key) }
 }
 
-fn matches_after_each(changes: [Change], records: Records) -> List<Bool> {
+fn matches_after_each(changes: [RecordChange], records: Records) -> List<Bool> {
   claim result.size == changes.size + 1
   claim every count in 0..=changes.size { result[count] == leave(changes, count, records) }
 

@@ -7,7 +7,7 @@ fn judged(source: Str, found: Records?, is_refused: Bool = false) -> Outcome {
   var history = History.new(), transaction = 0
   for index, line in lines {
     if line.statement is :begin { transaction += 1 }
-    outcome: session.Outcome = match line.statement {
+    answer: session.Answer = match line.statement {
       _ if index == lines.size - 1 => :killed
       :commit => :committed(transaction)
       :abort if is_refused => :refused(Refusal { transaction, line: 0, wanted: 0, held: [] })
@@ -15,7 +15,7 @@ fn judged(source: Str, found: Records?, is_refused: Bool = false) -> Outcome {
       else => :done
     }
 
-    history.follow(Step { line, events: [], outcome })
+    history.follow(Step { line, events: [], answer })
   }
 
   history.judge(found, lines.last())

@@ -14,7 +14,7 @@ pub fn Model.new() -> Model { Model {} }
 
 // Takes in a step, and checks its answer.
 pub fn Model.follow(edit self, step: Step) {
-  match step.outcome {
+  match step.answer {
     :done => match step.line?.statement {
       some(:put(key, value)) => @pending[key] = value
       some(:delete(key)) => _ = @pending.swap_remove(key)

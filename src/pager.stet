@@ -3,7 +3,7 @@
 //
 // After any failure but `Refused`, drop the pager. Opening the store again recovers it.
 import io
-import ./drive { Change, Drive, Kill }
+import ./drive { FileChange, Drive, Kill }
 import ./event { Event }
 import ./folder
 import ./log
@@ -29,7 +29,7 @@ fn Transaction.entry(self, kind: log_entry.Kind) -> Entry { Entry { transaction:
 
 pub type Pager {
   pub readonly policy: Policy,
-  pub readonly pages_needed: Int = 0,  // The most pages that have had to be in memory at once.
+  pub readonly peak_pages: Int = 0,  // The most pages that have had to be in memory at once.
   drive: Drive,
   pool: Pool,
   shadow: Shadow?,
@@ -107,7 +107,7 @@ pub fn Pager.take_events(edit self) -> List<Event> { @drive.take_events() }
 
 pub fn Pager.keep_changes(edit self) { @drive.keep_changes() }
 
-pub fn Pager.take_changes(edit self) -> List<Change> { @drive.take_changes() }
+pub fn Pager.take_changes(edit self) -> List<FileChange> { @drive.take_changes() }
 
 // Returns the transaction's number.
 pub fn Pager.begin(edit self) -> Int {
@@ -226,7 +226,7 @@ fn Pager.fetch(edit self, number: page.Number) {
     }
   }
 
-  @pages_needed = max(@pages_needed, @pinned_besides(number) + 1)
+  @peak_pages = max(@peak_pages, @pinned_besides(number) + 1)
   if not @pool.frames.has(number) {
     @make_room(number)
     @pool.add(number, @read_saved(number))
@@ -373,7 +373,7 @@ pub fn Pager.flush(edit self, number: page.Number) {
   }
 
   // Memory holds the same pages, in the same order of use, and no more of it is needed.
-  claim @pool.has_images_of(old @pool), @pages_needed == old @pages_needed
+  claim @pool.has_images_of(old @pool), @peak_pages == old @peak_pages
   claim every held: page.Number {
     @pool.frames.get(held)?.last_used == (old @pool).frames.get(held)?.last_used
   }

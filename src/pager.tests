@@ -46,7 +46,7 @@ test "a full log has both versions of a stolen page" {
 test "without steal, a transaction that doesn't fit is refused and rolled back" {
   var pager = new_pager(each(shadow_pages, redo_log), 2)
   expect pager.change([4, 2, 7], 1) fails Refused { wanted: 7, held: [2, 4] }
-  expect pager.pages_needed == 3
+  expect pager.peak_pages == 3
   expect pager.steps() == ""
   expect pager.read(4).is_empty()
 }

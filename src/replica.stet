@@ -1,7 +1,7 @@
 // A store's files as a kill would leave them. It follows a run's changes, so that one run does for
 // every kill point.
 import io
-import ./drive { Change }
+import ./drive { FileChange }
 import ./event { StoreFile }
 import ./folder
 import ./policy { Policy }
@@ -15,7 +15,7 @@ pub fn Replica.of(path: Path, policy: Policy) -> Replica {
 }
 
 // A write that `tears` can be finished by applying it again.
-pub fn Replica.apply(edit self, change: Change, tears: Bool = false) {
+pub fn Replica.apply(edit self, change: FileChange, tears: Bool = false) {
   match change {
     :write(name, at, bytes, _) => {
       made = if tears { drive.torn_part(bytes) } else { bytes[..] }

@@ -10,9 +10,9 @@ import ./workload { Memory, Workload, lines_of }
 with Fs, Disk, FileInfo, FileControl = FakeDisk.new(), Process = FakeProcess.new()
 
 // Runs the script on a new store, and returns the changes that it made.
-fn changes_by(source: Str, policy: Policy, memory: Memory) -> List<Change> {
+fn changes_by(source: Str, policy: Policy, memory: Memory) -> List<FileChange> {
   new_store(policy)
-  var opened = Store.open("store", memory), changes = List<Change>()
+  var opened = Store.open("store", memory), changes = List<FileChange>()
   opened.keep_changes()
   _ = session.run(opened, script.parse(source), step => changes.extend(step.changes))
   changes

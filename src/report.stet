@@ -16,7 +16,7 @@ pub fn record(key: Str, value: Str) -> Text { "{key} = {value}\n" }
 
 // The line that the step has to tell the user. It's empty if there's nothing to tell.
 fn message(step: Step) -> Text {
-  match step.outcome {
+  match step.answer {
     :done | :skipped => ""
     :found(key, some(value)) => record(key, value)
     :found(key, none) => "{key} is absent\n"
@@ -35,7 +35,7 @@ pub fn step(done: Step, is_traced: Bool) -> Text {
   var text = ""
   if is_traced {
     text.add(if done.line is some(line) { "{line.number}: {line.text}\n" } else { "end\n" })
-    if done.outcome is :skipped { text.add("  skipped\n") }
+    if done.answer is :skipped { text.add("  skipped\n") }
     text.add(indented(done.events))
   }
 

@@ -1,5 +1,5 @@
 // Runs a script on a store, and says what each line did.
-import ./drive { Change, Killed }
+import ./drive { FileChange, Killed }
 import ./event { Event }
 import ./interrupt
 import ./page
@@ -9,7 +9,8 @@ import ./store { Store }
 
 pub data Refusal { transaction: Int, line: Int, wanted: page.Number, held: List<page.Number> }
 
-pub type Outcome =
+// What a line of the script came to.
+pub type Answer =
   | done
   | found(key: Text, value: Text?)
   | committed(transaction: Int)
@@ -20,11 +21,11 @@ pub type Outcome =
 
 // The step after the script's last line has no `line`. There are only `changes` if the store keeps
 // them.
-pub data Step { line: Line?, events: List<Event>, changes: List<Change> = [], outcome: Outcome }
+pub data Step { line: Line?, events: List<Event>, changes: List<FileChange> = [], answer: Answer }
 
 pub data Summary {
   refusals: List<Refusal>,
-  pages_needed: Int,   // The most pages that had to be in memory at once.
+  peak_pages: Int,     // The most pages that had to be in memory at once in this run.
   is_cut_short: Bool,  // A kill at a write struck.
 }
 
@@ -42,28 +43,28 @@ pub fn run<E>(take store: Store, script: Script, report: fn(Step) fails E) -> Su
   var session = Session { store }, refusals = List<Refusal>()
   for line in script.lines {
     interrupt.stop_if_canceled()
-    outcome = session.run_line(line)
-    if outcome is :refused(refusal) { refusals.push(refusal) }
-    report(session.step(line, outcome))
-    if outcome is :killed {
+    answer = session.run_line(line)
+    if answer is :refused(refusal) { refusals.push(refusal) }
+    report(session.step(line, answer))
+    if answer is :killed {
       return session.summary(refusals, is_cut_short: line.statement is not :kill)
     }
   }
 
-  outcome = session.finish()
-  report(session.step(none, outcome))
+  answer = session.finish()
+  report(session.step(none, answer))
   session.summary(refusals, is_cut_short: false)
 }
 
-fn Session.step(edit self, line: Line?, outcome: Outcome) -> Step {
-  Step { line, events: @store.take_events(), changes: @store.take_changes(), outcome }
+fn Session.step(edit self, line: Line?, answer: Answer) -> Step {
+  Step { line, events: @store.take_events(), changes: @store.take_changes(), answer }
 }
 
 fn Session.summary(self, take refusals: List<Refusal>, is_cut_short: Bool) -> Summary {
-  Summary { refusals, pages_needed: @store.pages_needed(), is_cut_short }
+  Summary { refusals, peak_pages: @store.peak_pages(), is_cut_short }
 }
 
-fn Session.run_line(edit self, line: Line) -> Outcome {
+fn Session.run_line(edit self, line: Line) -> Answer {
   // A transaction is only acknowledged once its commit has returned.
   claim if succeeds and result is :committed(_) { Store.commit returned _ }
 
@@ -83,7 +84,7 @@ fn Session.run_line(edit self, line: Line) -> Outcome {
   }
 }
 
-fn Session.perform(edit self, statement: Statement) -> Outcome {
+fn Session.perform(edit self, statement: Statement) -> Answer {
   match statement {
     :begin => {
       @transaction = @store.begin()
@@ -116,11 +117,11 @@ fn Session.perform(edit self, statement: Statement) -> Outcome {
 }
 
 // Shuts down cleanly, unless a kill is still waiting for a write that this policy never made.
-fn Session.finish(edit self) -> Outcome {
+fn Session.finish(edit self) -> Answer {
   if @is_doomed { return :killed }
-  outcome: Outcome = if @phase is :open { @perform(:abort) } else { :done }
+  answer: Answer = if @phase is :open { @perform(:abort) } else { :done }
   @store.checkpoint()
-  outcome
+  answer
 }
 
 pub fn Refusal.explain(self) -> Text {

@@ -18,17 +18,17 @@ import ./workload { KillKind, Memory, Workload, insert_kill, lines_of }
 
 with Fs, Disk, FileInfo, FileControl = FakeDisk.new(), Process = FakeProcess.new()
 
-type Change = write(at: Int, bytes: List<u8>) | sync | resize(Int)
-data Call { file: StoreFile, change: Change }
+type Operation = write(at: Int, bytes: List<u8>) | sync | resize(Int)
+data Call { file: StoreFile, operation: Operation }
 
 // Passes every call on to the disk, and keeps those that change the files of the store.
 type Witness { calls: List<Call> = [] }
 
-fn Witness.see(edit self, opened: OpenFile, take change: Change) {
+fn Witness.see(edit self, opened: OpenFile, take operation: Operation) {
   :ok(stat) = Disk.stat_file(opened) else panic("the file is open")
   for file in StoreFile.all {
     named = io.stat("store/{file.file_name}") catch _ { panic("the disk works") }
-    if named is some(other) and other.is_same_file(stat) { @calls.push(Call { file, change }) }
+    if named is some(other) and other.is_same_file(stat) { @calls.push(Call { file, operation }) }
   }
 }
 
@@ -88,13 +88,13 @@ Record is Bytes
 // The record that the call added to the log, unless it was torn.
 fn Call.record(self) -> Record? {
   if @file is not :log { return none }
-  :write(_, written) = @change else return none
+  :write(_, written) = @operation else return none
   bytes.try_decode<Record>(try written.slice(envelope.header_size, written.size))
 }
 
 // The page that the call wrote to the data file, unless it was torn. Its checksum shows its number.
 fn Call.page(self) -> (page.Number, page.Image)? {
-  :write(_, written) = @change else return none
+  :write(_, written) = @operation else return none
   for number in 0..100 {
     if page.decode(number, written) is some(image) { return (number, image) }
   }
@@ -104,17 +104,17 @@ fn Call.page(self) -> (page.Number, page.Image)? {
 
 fn Call.is_whole_table(self) -> Bool {
   @file is :table_a | :table_b
-    and @change is :write(0, written)
+    and @operation is :write(0, written)
     and written.size > envelope.header_size
     and written.le64(0) == u64(written.size - envelope.header_size)
 }
 
 fn Call.is_as_shown(self, shown: Event) -> Bool {
   match shown {
-    :synced(file) => self == Call { file, change: :sync }
-    :emptied(file) => self == Call { file, change: :resize(0) }
+    :synced(file) => self == Call { file, operation: :sync }
+    :emptied(file) => self == Call { file, operation: :resize(0) }
     :wrote(write, size) | :tore(write, size) => {
-      :write(at, written) = @change else return false
+      :write(at, written) = @operation else return false
       is_whole = shown is :wrote(_, _)
       written.size == size and match write {
         :log(entry) => @file is :log
@@ -131,7 +131,7 @@ fn Call.is_as_shown(self, shown: Event) -> Bool {
 
 // `calls` start with the opening of the store, whose syncs aren't shown. Returns the rest.
 fn expect_shown(policy: Policy, events: [Event], calls: [Call]) -> List<Call> {
-  opening = folder.files_for(policy).map(file => Call { file, change: :sync })
+  opening = folder.files_for(policy).map(file => Call { file, operation: :sync })
   expect calls.first_items(opening.size) == opening
   made = calls[opening.size..]
   shown =
@@ -144,8 +144,9 @@ fn expect_shown(policy: Policy, events: [Event], calls: [Call]) -> List<Call> {
 // What a recovery should say that it found in the log, after a run that made those calls.
 fn findings_in_log(policy: Policy, calls: [Call]) -> List<Text> {
   records = calls.filter_map(call => call.record())
-  is_torn =
-    calls.any(call => call.file is :log and call.change is :write(_, _) and call.record() is none)
+  is_torn = calls.any(
+    call => call.file is :log and call.operation is :write(_, _) and call.record() is none
+  )
   if records.is_empty() and not is_torn { return [] }
   var findings: List<Text> = ["scan {records.size.with_noun("log record", "log records")}"]
   if is_torn { findings.push("ignore a torn record") }
@@ -194,7 +195,8 @@ test "a run and its recovery show each call that the disk got, in order" (
   steps = with Disk = edit recovering { Store.open("store", memory).recovery_steps }
   recovery_calls = expect_shown(policy, steps, recovering.calls)
 
-  last_emptied = run_calls.find_last_where(call => call == Call { file: :log, change: :resize(0) })
+  last_emptied =
+    run_calls.find_last_where(call => call == Call { file: :log, operation: :resize(0) })
   in_log = run_calls[(last_emptied else 0)..]
   findings = steps.filter(step => step is not (:wrote(_, _) | :synced(_) | :emptied(_)))
   expect findings.map(step => step.describe())

@@ -2,7 +2,7 @@
 //
 // After any failure but `Refused`, drop the store. Opening it again recovers it.
 import bytes
-import ./drive { Change, Damaged, Kill }
+import ./drive { FileChange, Damaged, Kill }
 import ./event { Event }
 import ./index { Index }
 import ./page
@@ -75,7 +75,7 @@ fn broken(slot: slots.Number) -> Damaged {
 
 pub fn Store.policy(self) -> Policy { @pager.policy }
 
-pub fn Store.pages_needed(self) -> Int { @pager.pages_needed }
+pub fn Store.peak_pages(self) -> Int { @pager.peak_pages }
 
 pub fn Store.arm(edit self, kill: Kill) { @pager.arm(kill) }
 
@@ -83,7 +83,7 @@ pub fn Store.take_events(edit self) -> List<Event> { @pager.take_events() }
 
 pub fn Store.keep_changes(edit self) { @pager.keep_changes() }
 
-pub fn Store.take_changes(edit self) -> List<Change> { @pager.take_changes() }
+pub fn Store.take_changes(edit self) -> List<FileChange> { @pager.take_changes() }
 
 // Returns the transaction's number.
 pub fn Store.begin(edit self) -> Int { @pager.begin() }

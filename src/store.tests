@@ -70,7 +70,7 @@ test "every policy agrees with a plain map, through aborts, refusals and power c
     var model = copy committed
     _ = store.begin()
     if not take_steps(edit store, edit model, transaction.steps, tag) {
-      expect not policy.steals and store.pages_needed() > memory
+      expect not policy.steals and store.peak_pages() > memory
     } else if transaction.ending is :abort {
       store.abort()
     } else if transaction.ending is not :crash {

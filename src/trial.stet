@@ -16,8 +16,9 @@ pub data Trial {
   policy: Policy,
   steps: List<Step>,
   refusals: List<Refusal>,
-  // The least memory with which nothing is refused, if no kill at a write comes.
-  pages_needed: Int,
+  // The least memory with which nothing is refused, if no kill at a write comes. It's above the
+  // run's own peak if a refusal or that kill kept the run from a line that needs more.
+  memory_needed: Int,
   recovery_steps: List<Event>,
   records: Records?,  // There are none if the store is unreadable.
 }
@@ -37,12 +38,12 @@ pub fn run(
   summary = session.run(Store.open(path, memory), script, step => steps.push(step))
   recovered = aftermath.recover(path, memory, without)
 
-  pages_needed = sizing.pages_needed("{scratch}/{name}-sizing", policy, script, summary)
+  memory_needed = sizing.memory_needed("{scratch}/{name}-sizing", policy, script, summary)
   Trial {
     policy,
     steps,
     refusals: summary.refusals,
-    pages_needed,
+    memory_needed,
     recovery_steps: recovered.steps,
     records: recovered.records,
   }

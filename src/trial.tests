@@ -29,8 +29,8 @@ test "the memory needed is the least with which nothing is refused" {
   policy = each(all_policies)
   memory = each(1, 2, 3, 4)
   trial = try_script(policy, twelve_records(), memory)
-  expect trial.pages_needed == if policy.steals { 1 } else { 3 }
-  expect trial.refusals.is_empty() == (memory >= trial.pages_needed)
+  expect trial.memory_needed == if policy.steals { 1 } else { 3 }
+  expect trial.refusals.is_empty() == (memory >= trial.memory_needed)
   expect trial.records?.size == if trial.refusals.is_empty() { 12 } else { 0 }
 }
 
@@ -45,14 +45,14 @@ test "less memory can bring the kill forward, but no less is needed" {
   source = put_each("abcde") + "kill after write 1\n" + put_each("fghijklm")
   first_fit = if policy.steals { 1 } else if policy.forces { 3 } else { 2 }
   expect fits(policy, source, 4) == List.filled_by(4, index => index + 1 >= first_fit)
-  expect try_script(policy, source, each(1..=4)).pages_needed == if policy.steals { 1 } else { 3 }
+  expect try_script(policy, source, each(1..=4)).memory_needed == if policy.steals { 1 } else { 3 }
 }
 
 // Three pages have room for the new page and for both of the committed ones, so neither is written.
 test "more memory can bring a refusal back, but not above the memory needed" {
   source = put_each("abcdefgh") + "kill after write 1\n" + put_each("iaejklm")
   expect fits(redo_log, source, 5) == [false, true, false, true, true]
-  expect try_script(redo_log, source, each(1..=5)).pages_needed == 4
+  expect try_script(redo_log, source, each(1..=5)).memory_needed == 4
 }
 
 // With less than three pages, some were written earlier, so the checkpoint ends before the kill.
@@ -63,7 +63,7 @@ test "the memory needed counts the lines that a run with more memory is killed b
     + "kill after write 3\ncheckpoint\n"
     + put_each("aeim")
   expect fits(redo_log, source, 4) == [false, false, true, true]
-  expect try_script(redo_log, source, each(1..=4)).pages_needed == 4
+  expect try_script(redo_log, source, each(1..=4)).memory_needed == 4
 }
 
 type Write = Int where 1 <= it <= 12
@@ -80,7 +80,7 @@ test "the memory needed is the first size that fits with no kill at a write" (
 
   _ = insert_kill(edit lines, at_a_write, write)
   for memory in [1, least, 99] {
-    expect try_script(policy, lines.join("\n"), memory).pages_needed == least
+    expect try_script(policy, lines.join("\n"), memory).memory_needed == least
   }
 }
 
@@ -95,9 +95,9 @@ test "wherever a kill falls, the memory needed is enough, and the same for both 
   source = lines.join("\n")
   trials = all_policies.map(policy => try_script(policy, source, memory))
   [first, second] = trials.filter(trial => not trial.policy.steals) else panic("not two")
-  expect first.pages_needed == second.pages_needed
+  expect first.memory_needed == second.memory_needed
   for trial in trials {
-    for enough in max(trial.pages_needed, 1)..=trial.pages_needed + 2 {
+    for enough in max(trial.memory_needed, 1)..=trial.memory_needed + 2 {
       expect try_script(trial.policy, source, enough).refusals.is_empty()
     }
   }
@@ -107,23 +107,23 @@ test "a script that uses no page needs none, and a plain kill ends a script" {
   policy = each(all_policies)
   idle = "begin\nget a\ndelete a\ncommit\ncheckpoint\n"
   source = each(idle, "kill after write 1\n" + idle, idle + "kill\n" + twelve_records())
-  expect try_script(policy, source, 1).pages_needed == 0
+  expect try_script(policy, source, 1).memory_needed == 0
 
   // The first transaction is refused without steal, and the larger one is never reached.
   refused = put_each("abcde") + "kill\n" + put_each("fghijklmnopqrstu")
-  expect try_script(policy, refused, 1).pages_needed == if policy.steals { 1 } else { 2 }
+  expect try_script(policy, refused, 1).memory_needed == if policy.steals { 1 } else { 2 }
 }
 
 test "reading another page takes room too" {
   source = "begin\nput a 1\nput b 1\nput c 1\nput d 1\ncommit\nbegin\nput e 1\nget a\ncommit"
   trial = try_script(shadow_pages, source, 1)
   expect trial.refusals == [Refusal { transaction: 2, line: 9, wanted: 0, held: [1] }]
-  expect trial.pages_needed == 2
+  expect trial.memory_needed == 2
 }
 
 // What each line that isn't a flush was told.
-fn answers(trial: Trial) -> List<session.Outcome> {
-  trial.steps.filter(step => step.line?.statement is not some(:flush(_))).map(step => step.outcome)
+fn answers(trial: Trial) -> List<session.Answer> {
+  trial.steps.filter(step => step.line?.statement is not some(:flush(_))).map(step => step.answer)
 }
 
 test "flushes change no answer, no refusal, no record and no memory needed" (
@@ -139,7 +139,7 @@ test "flushes change no answer, no refusal, no record and no memory needed" (
   plain = try_script(policy, plain_lines.join("\n"), memory)
   flushed = try_script(policy, lines.join("\n"), memory)
   expect answers(flushed) == answers(plain)
-  expect flushed.records == plain.records and flushed.pages_needed == plain.pages_needed
+  expect flushed.records == plain.records and flushed.memory_needed == plain.memory_needed
 }
 
 // With room for every page, each policy changes the same ones, and the undo log shows which.
@@ -151,7 +151,7 @@ test "a flush shows a hold just if it takes steal, and that costs nothing" (work
   trial = try_script(policy, lines.join("\n"), 99)
   with_undo = try_script(undo_log, lines.join("\n"), 99)
   for index, step in trial.steps {
-    if step.outcome is :committed(_) | :aborted(_) { changed = Set() }
+    if step.answer is :committed(_) | :aborted(_) { changed = Set() }
     for happened in with_undo.steps[index].events {
       if happened is :wrote(:log(entry), _) and entry.kind is :old_page(number) {
         changed.add(number)
@@ -196,7 +196,7 @@ fn plain_outcome(trial: Trial) -> Outcome {
   var earlier = List<Records>(), committed: Records = Map(), pending: Records = Map()
   var begun = 0, acknowledged: Int? = none, is_in_commit = false
   for step in trial.steps {
-    match (step.outcome, step.line?.statement) {
+    match (step.answer, step.line?.statement) {
       (:done, some(:begin)) => (begun, pending) = (begun + 1, committed)
       (:done, some(:put(key, value))) => pending[key] = value
       (:done, some(:delete(key))) => _ = pending.swap_remove(key)
