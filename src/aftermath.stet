@@ -1,5 +1,8 @@
 // What a recovery makes of a store that's only there for a lesson. No other kind of store may have
 // a part of its recovery left out.
+//
+// A store that would be reported as damaged has no records, which `History.judge` calls unreadable.
+// The two commands differ in which damage they show that way, so each has its own function.
 import ./drive { Damaged }
 import ./event { Event }
 import ./history { Records }
@@ -8,11 +11,11 @@ import ./pool { Capacity }
 import ./recovery { Omission }
 import ./store { Store }
 
-// There are no `records` if the store would be reported as damaged.
 pub data Aftermath { steps: List<Event>, records: Records? }
 
-// Damage is only expected if a part was left out. After a full recovery, it's a failure.
-pub fn recover(path: Path, memory: Capacity, without: Omission?) -> Aftermath {
+// A comparison only shows an outcome if a part was left out, and only expects damage in the pages
+// that this left unrepaired. Any other damage fails the command.
+pub fn for_comparison(path: Path, memory: Capacity, without: Omission?) -> Aftermath {
   var pager = Pager.open(path, memory, without)
   steps = pager.take_events()
   records = read_records(pager) catch Damaged(damage) {
@@ -21,6 +24,12 @@ pub fn recover(path: Path, memory: Capacity, without: Omission?) -> Aftermath {
   }
 
   Aftermath { steps, records }
+}
+
+// A sweep puts full recovery to the test too, and counts the kill points where it's unsafe. So no
+// damage fails it, even if the recovery itself stops there.
+pub fn for_sweep(path: Path, memory: Capacity, without: Omission?) -> Records? {
+  read_records(Pager.open(path, memory, without)) catch Damaged(_) { none }
 }
 
 fn read_records(take pager: Pager) -> Records {

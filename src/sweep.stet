@@ -1,7 +1,7 @@
 // One policy's turn in a sweep. The script is run once. At each kill point, the files that a kill
 // would leave are saved as a second store, which is recovered in three ways.
 import ./aftermath
-import ./drive { Damaged, Kill }
+import ./drive { Kill }
 import ./event { Write }
 import ./folder
 import ./history { History, Outcome }
@@ -85,6 +85,5 @@ fn Sweeper.add_row(edit self, point: Point, killed_in: Line?) {
 fn Sweeper.outcome(self, killed_in: Line?, without: Omission?) -> Outcome {
   interrupt.stop_if_canceled()
   @replica.save(@path)
-  recovered = aftermath.recover(@path, @memory, without) catch Damaged(_) { return :unreadable }
-  @history.judge(recovered.records, killed_in)
+  @history.judge(aftermath.for_sweep(@path, @memory, without), killed_in)
 }

@@ -36,7 +36,7 @@ pub fn run(
   folder.create(path, policy)
   var steps = List<Step>()
   summary = session.run(Store.open(path, memory), script, step => steps.push(step))
-  recovered = aftermath.recover(path, memory, without)
+  recovered = aftermath.for_comparison(path, memory, without)
 
   memory_needed = sizing.memory_needed("{scratch}/{name}-sizing", policy, script, summary)
   Trial {
