@@ -1,5 +1,5 @@
 // A store's open files. Every write and sync goes through here, so this is also where they are
-// recorded, and where a kill point or Ctrl-C strikes.
+// recorded, and where a kill point or a signal strikes.
 import io
 import ./event { Event, Reason, StoreFile, Write }
 import ./interrupt

@@ -3,7 +3,6 @@ import cli
 import cores
 import error
 import io
-import sockets
 import system
 import ./comparison
 import ./drive { Damaged, Drive, Killed }
@@ -80,7 +79,7 @@ claim never uses files except [
 ]
 
 // A temporary folder is only made where a signal can't leave it behind.
-claim never uses io.with_temp_folder except [with_scratch]
+claim never uses io.with_temp_folder except [interrupt.with_scratch]
 
 claim never uses Replica.save except [sweep.run]
 
@@ -116,26 +115,9 @@ fn read_script(path: Path?) -> Script {
   script.parse(source)
 }
 
-// Runs the work in a temporary folder. A long run is likely to be interrupted, and its folder has
-// to go then too.
-fn with_scratch<T: Owned, E>(work: fn(Path) -> T fails E) -> T {
-  (done, received) = sockets.until_signal([:int, :term, :hup], 5s, () => {
-    io.with_temp_folder(scratch => work(scratch)) catch failure {
-      // A call on a file may be the first to notice.
-      interrupt.stop_if_canceled()
-      fail failure
-    }
-  })
-
-  // The signal may have come as the work ended.
-  signal = received else return done
-  Signals.exit_with_signal(signal)
-  fail Interrupted {}
-}
-
 fn compare(script: Script, options: CompareOptions) {
   // Watching for signals makes each sync slower, so the policies wait for theirs side by side.
-  trials = with_scratch(scratch => {
+  trials = interrupt.with_scratch(scratch => {
     cores.map(
       all_policies,
       policy => trial.run(scratch, policy, script, options.memory, options.without),
@@ -146,7 +128,7 @@ fn compare(script: Script, options: CompareOptions) {
 }
 
 fn sweep_script(script: Script, options: SweepOptions) {
-  sweeps = with_scratch(scratch => {
+  sweeps = interrupt.with_scratch(scratch => {
     cores.map(all_policies, policy => sweep.run(scratch, policy, script, options.memory))
   })
 
