@@ -41,6 +41,9 @@ data Switches {
 
 const default_memory = 2
 
+// Recovery doesn't use the pool, and with no transaction open, any page can make way for the next.
+const memory_to_read = 1
+
 data CompareOptions {
   memory: Capacity = default_memory,  // how many pages fit in memory
   summary: Bool,                      // print only the totals
@@ -136,8 +139,6 @@ fn sweep_script(script: Script, options: SweepOptions) {
 }
 
 fn run_script(path: Path, script: Script, options: RunOptions) -> u8 {
-  claim before recovery.recover(_, _, without) { without is none }
-
   opened = Store.open(path, options.memory)
   if options.trace {
     io.write_stdout(report.recovery(opened.policy(), opened.recovery_steps))
@@ -170,11 +171,11 @@ fn perform(command: Command) -> u8 {
     :run(path, source, options) =>
       return run_script(path.path(), read_script(source.path()), options)
     :recover(path) => {
-      opened = Store.open(path.path(), 1)
+      opened = Store.open(path.path(), memory_to_read)
       io.write_stdout(report.recovery(opened.policy(), opened.recovery_steps))
     }
     :show(path) => {
-      var opened = Store.open(path.path(), 1)
+      var opened = Store.open(path.path(), memory_to_read)
       io.with_stdout(add => opened.each_record((key, value) => add(report.record(key, value))))
     }
   }
