@@ -89,7 +89,7 @@ claim never uses Replica.save except [sweep.run]
 claim never uses Drive.write except [Drive.write_page, log.append, Shadow.commit]
 
 claim never uses Drive.write_page except [
-  Pager.write_back,
+  Pager.write_to_data_file,
   Pager.roll_back,
   recovery.restore,
   Shadow.commit,
@@ -138,15 +138,14 @@ fn sweep_script(script: Script, options: SweepOptions) {
   io.write_stdout(sweep_report.render(sweeps, options.memory, options.summary))
 }
 
-fn run_script(path: Path, script: Script, options: RunOptions) -> u8 {
-  opened = Store.open(path, options.memory)
-  if options.trace {
+fn run_script(take opened: Store, script: Script, is_traced: Bool) -> u8 {
+  if is_traced {
     io.write_stdout(report.recovery(opened.policy(), opened.recovery_steps))
   }
 
   // Nothing is buffered, so that each commit is acknowledged as soon as it's safe.
   summary = session.run(opened, script, step => {
-    text = report.step(step, options.trace)
+    text = report.step(step, is_traced)
     if not text.is_empty() { io.write_stdout(text) }
   })
 
@@ -168,8 +167,11 @@ fn perform(command: Command) -> u8 {
       policy = Policy { steals: switches.steal is :yes, forces: switches.force is :yes }
       folder.create(path.path(), policy)
     }
-    :run(path, source, options) =>
-      return run_script(path.path(), read_script(source.path()), options)
+    :run(path, source, options) => {
+      // The script comes first, so that one with a mistake leaves the store as it is.
+      parsed = read_script(source.path())
+      return run_script(Store.open(path.path(), options.memory), parsed, options.trace)
+    }
     :recover(path) => {
       opened = Store.open(path.path(), memory_to_read)
       io.write_stdout(report.recovery(opened.policy(), opened.recovery_steps))
