@@ -4,7 +4,7 @@ import sockets
 import tasks
 import unix { SignalKind }
 
-// Ctrl-C, a plain `kill` and a terminal that's closed.
+// These come from Ctrl-C, from the shell's `kill` command and from closing the terminal.
 const stopping_signals: List<SignalKind> = [:int, :term, :hup]
 
 // After this long, the signal ends the program even if the folder is still there. Work stops far
