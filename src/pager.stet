@@ -79,6 +79,15 @@ spec fn has_logged(transaction: Int, number: page.Number, image: page.Image) -> 
   }
 }
 
+// Whether that image of an unfinished page has been safely stolen. It's in the data file, and
+// marked for an abort to undo. Without force it's logged too, since the commit will pass it by.
+spec fn Pager.has_stolen(self, number: page.Number, image: page.Image) -> Bool {
+  has_written(number, image)
+    and @transaction is some(open)
+    and open.stolen.has(number)
+    and (@policy.forces or has_logged(open.number, number, image))
+}
+
 // Opens the store and recovers it. Shadow pages have nothing that could be left out.
 pub fn Pager.open(path: Path, capacity: Capacity, without: Omission? = none) -> Pager {
   claim if succeeds { result.pool.capacity == capacity }
@@ -146,10 +155,7 @@ fn Pager.change_frame(edit self, number: page.Number, take image: page.Image) {
     @pool.is_unfinished(number) and @pool.frames[number].image == old image
   }
 
-  claim every other: page.Number {
-    other == number or @pool.frames.get(other) == (old @pool).frames.get(other)
-  }
-
+  claim @pool.is_same_besides(number, old @pool)
   claim before log.append(_, _, entry, _) { entry.kind == :old_page(number) }
 
   // With steal, a transaction's first change to a page logs what the page held.
@@ -182,8 +188,7 @@ fn Pager.change_frame(edit self, number: page.Number, take image: page.Image) {
   @pool.replace(number, image, state)
 }
 
-// Whether a page that was in memory is still there, or was saved as it left. An unfinished one is
-// then marked as stolen, for an abort, and without force it's logged, since a commit passes it by.
+// Whether a page that was in memory is still there, or was saved as it left.
 spec fn Pager.has_kept(self, number: page.Number, before: Pool) -> Bool {
   before.frames.get(number) is not some(was)
     or if @pool.frames.get(number) is some(now) {
@@ -192,11 +197,7 @@ spec fn Pager.has_kept(self, number: page.Number, before: Pool) -> Bool {
       match was.state {
         :saved => true
         :logged(_) => has_written(number, was.image)
-        :unfinished(_) => @policy.steals
-          and has_written(number, was.image)
-          and @transaction is some(open)
-          and open.stolen.has(number)
-          and (@policy.forces or has_logged(open.number, number, was.image))
+        :unfinished(_) => @policy.steals and @has_stolen(number, was.image)
       }
     }
 }
@@ -272,7 +273,7 @@ fn Pager.make_room(edit self, wanted: page.Number) {
     :release(number) => {
       match @pool.frames[number].state {
         :saved => {}
-        :logged(_) => @write_back(number, :evict)
+        :logged(_) => @write_to_data_file(number, :evict)
         :unfinished(_) => @steal(number, :steal)
       }
 
@@ -287,7 +288,8 @@ spec fn Pager.has_safe_old_page(self, number: page.Number) -> Bool {
     and @drive.holds_durably(:log, at)
 }
 
-fn Pager.write_back(edit self, number: page.Number, reason: event.Reason) {
+// Writes a page from memory to its place in the data file, and marks it as saved.
+fn Pager.write_to_data_file(edit self, number: page.Number, reason: event.Reason) {
   // The write-ahead rule: an unfinished page only replaces one whose old image is safe in the log.
   proved require not @pool.is_unfinished(number) or (@policy.steals and @has_safe_old_page(number))
   claim if succeeds { has_written(number, old @pool.frames[number].image) }
@@ -296,14 +298,12 @@ fn Pager.write_back(edit self, number: page.Number, reason: event.Reason) {
   @pool.set_state(number, :saved)
 }
 
-// Writes one of the open transaction's pages over the committed one.
-fn Pager.overwrite(edit self, number: page.Number, reason: event.Reason) {
+// Writes one of the open transaction's pages over the committed one. First it syncs the log, unless
+// the old page is on the disk there already.
+fn Pager.sync_log_then_write(edit self, number: page.Number, reason: event.Reason) {
   proved require @policy.steals, @transaction is some(open) and open.changed.has(number)
   claim @pool.has_images_of(old @pool), identical(@transaction, old @transaction)
-  claim every other: page.Number {
-    other == number or @pool.frames.get(other) == (old @pool).frames.get(other)
-  }
-
+  claim @pool.is_same_besides(number, old @pool)
   claim if succeeds { not @pool.is_unfinished(number) }
   claim if succeeds {
     (old @pool).frames.get(number) is some(frame) and has_written(number, frame.image)
@@ -311,7 +311,7 @@ fn Pager.overwrite(edit self, number: page.Number, reason: event.Reason) {
 
   transaction = @transaction else panic("an unfinished page has a transaction")
   log.make_durable(edit @drive, transaction.old_pages[number])
-  @write_back(number, reason)
+  @write_to_data_file(number, reason)
 }
 
 // Returns the record's position.
@@ -326,23 +326,18 @@ fn Pager.log_new_page(edit self, number: page.Number) -> Size {
 // Writes an unfinished page before its commit, after which it's free to leave memory.
 fn Pager.steal(edit self, number: page.Number, reason: event.Reason) {
   proved require @policy.steals, @pool.is_unfinished(number)
-  claim every Drive.note(_, noted) returned _ { noted is not :held(_) }
-  claim every other: page.Number {
-    other == number or @pool.frames.get(other) == (old @pool).frames.get(other)
-  }
+  claim @pool.is_same_besides(number, old @pool)
+  claim if succeeds { @has_stolen(number, old @pool.frames[number].image) }
 
-  claim if succeeds {
-    has_written(number, old @pool.frames[number].image)
-      and @transaction is some(open)
-      and open.stolen.has(number)
-      and (@policy.forces or has_logged(open.number, number, old @pool.frames[number].image))
-  }
+  // This is here for the proof of `flush`, which says just when a page is held. Without it, that
+  // proof depends on the prover's longer search, which is slow and unsteady.
+  claim every Drive.note(_, noted) returned _ { noted is not :held(_) }
 
   // The commit won't sync the data file, so it will depend on this record.
   if not @policy.forces { _ = @log_new_page(number) }
   edit transaction = @transaction else panic("an unfinished page has a transaction")
   transaction.stolen.add(number)
-  @overwrite(number, reason)
+  @sync_log_then_write(number, reason)
 }
 
 spec fn Pager.may_flush(self, state: pool.State) -> Bool {
@@ -365,11 +360,9 @@ pub fn Pager.flush(edit self, number: page.Number) {
   claim (any Drive.note(_, noted) returned _ { noted == :held(number) })
     == (not @policy.steals and (old @pool).is_unfinished(number))
 
-  // An abort will undo an unfinished page that was written, and a commit can pass it by.
+  // With steal, it writes an unfinished page as safely as making room would.
   claim if succeeds and @policy.steals and (old @pool).is_unfinished(number) {
-    @transaction is some(open)
-      and open.stolen.has(number)
-      and (@policy.forces or has_logged(open.number, number, old @pool.frames[number].image))
+    @has_stolen(number, old @pool.frames[number].image)
   }
 
   // Memory holds the same pages, in the same order of use, and no more of it is needed.
@@ -383,7 +376,7 @@ pub fn Pager.flush(edit self, number: page.Number) {
   frame = @pool.frames.get(number) else return
   match frame.state {
     :saved => {}
-    :logged(_) => @write_back(number, :flush)
+    :logged(_) => @write_to_data_file(number, :flush)
     // Without steal, nothing could undo the write after a crash.
     :unfinished(_) if not @policy.steals => @drive.note(:held(number))
     :unfinished(_) => @steal(number, :flush)
@@ -488,7 +481,7 @@ fn Pager.force_pages(edit self, numbers: [page.Number]) {
       (old @pool).frames.get(done) is some(frame) and has_written(done, frame.image)
     }
 
-    @overwrite(number, :force)
+    @sync_log_then_write(number, :force)
   }
 
   @drive.sync(:data)
@@ -611,7 +604,7 @@ pub fn Pager.checkpoint(edit self) {
         or (numbers[index..].has(held) and @pool.frames.get(held) == frame)
     }
 
-    if @pool.frames[number].state is :logged(_) { @write_back(number, :checkpoint) }
+    if @pool.frames[number].state is :logged(_) { @write_to_data_file(number, :checkpoint) }
   }
 
   @drive.sync_changes(:data)

@@ -46,6 +46,13 @@ pub spec fn Pool.has_images_of(self, other: Pool) -> Bool {
   }
 }
 
+// Whether every page but that one is just as it was `before`, in memory or not.
+pub spec fn Pool.is_same_besides(self, number: page.Number, before: Pool) -> Bool {
+  every other: page.Number {
+    other == number or @frames.get(other) == before.frames.get(other)
+  }
+}
+
 // Chooses the least recently used page that the policy lets go.
 pub fn Pool.find_room(self, policy: Policy) -> Room {
   claim (result is :free) == (@frames.size < @capacity)
@@ -99,9 +106,7 @@ pub fn Pool.set_state(edit self, number: page.Number, state: State) {
 
 pub fn Pool.replace(edit self, number: page.Number, take image: page.Image, state: State) {
   claim @frames.get(number) is some(now) and now.image == old image and now.state == state
-  claim every other: page.Number {
-    other == number or @frames.get(other) == (old @frames).get(other)
-  }
+  claim @is_same_besides(number, old self)
 
   edit frame = @frames.get(number) else panic("the page is in memory")
   frame.image = image
