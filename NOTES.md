@@ -16,8 +16,8 @@ Rules 1 and 2 are about full recovery, which a store that I keep always gets. `c
    release none of them, and then it names them all.
 6. With the "memory needed" that `compare` shows, or with more, a policy refuses nothing in the
    script, wherever the kill falls. The figure is the same for both no-steal policies, and it's 0 if
-   the script uses no page. Finding it takes a policy one more run at most. A flush never changes it,
-   or what a `get` answers.
+   the script uses no page. Finding it takes a policy one more run at most, with no limit on memory.
+   A flush never changes the figure, or what a `get` answers.
 7. What I'm shown is what happened to real files: the writes, the recovery steps, and the records that
    each outcome is judged from. `pages repaired` and `writes to repair them` agree with those steps,
    and a sweep's row agrees with `compare --without` for a script killed at that point.

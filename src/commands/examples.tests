@@ -5,12 +5,28 @@ import ./output { row }
 
 with scenarios
 
+const readme: [u8] = embed "../../README.md"
+const first: [u8] = embed "../../examples/first.txt"
 pub const transfer: [u8] = embed "../../examples/transfer.txt"
 const transfer_compared: [u8] = embed "../../examples/transfer.out"
 const torn: [u8] = embed "../../examples/torn.txt"
 const torn_compared: [u8] = embed "../../examples/torn.out"
 const both: [u8] = embed "../../examples/both.txt"
 const both_swept: [u8] = embed "../../examples/both.out"
+
+// README.md sets a script or an output apart by indenting it, with a blank line on either side.
+fn is_in_readme(text: Str) -> Bool {
+  lines = text.lines().map(line => if line.is_empty() { "\n" } else { "    {line}\n" })
+  readme.contains("\n\n{lines.join("")}\n")
+}
+
+test "README.md's first example runs as it's shown" {
+  with_tool(() => {
+    ran = run_command("compare -", first)
+    expect ran.exit_code == 0 and ran.stdout.contains("RECORDS AFTERWARDS")
+    expect is_in_readme(first.utf8_lossy()) and is_in_readme(ran.stdout)
+  })
+}
 
 test "each example is compared as its .out file shows" {
   with_tool(() => {
